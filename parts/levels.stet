@@ -1,0 +1,65 @@
+// The declaration of a score's levels.
+
+part of layered
+
+// The least and the greatest total that a summed level may have when it's flattened.
+pub data Bounds { min: Int, max: Int }
+
+// How a level compares two sets of penalties.
+pub type Rule = summed(Bounds?) | worst_first
+
+pub data Level { name: Text, rule: Rule }
+
+// A level where the smaller total wins.
+pub fn Level.summed(take name: Text) -> Level { Level { name, rule: :summed(none) } }
+
+// A summed level that can be flattened while its total is from min to max.
+pub fn Level.bounded(take name: Text, max: Int, min: Int = 0) -> Level {
+  Level { name, rule: :summed(Bounds { min, max }) }
+}
+
+// A level where the smaller worst penalty wins, then the smaller next worst, and so on.
+pub fn Level.worst_first(take name: Text) -> Level { Level { name, rule: :worst_first } }
+
+pub type LevelsError = repeated_name(Text) | empty_bounds(Text)
+
+pub LevelsError is Shown {
+  fn text(self) -> Text {
+    match self {
+      :repeated_name(name) => "two levels are named \"{name}\""
+      :empty_bounds(name) => "the level \"{name}\" has a min that's above its max"
+    }
+  }
+}
+
+// Levels in order of rank, with the most important first. Copies share one list.
+pub type Levels { pub readonly ranked: Frozen<List<Level>> }
+  claim every lower in 0..@ranked.size {
+    every higher in 0..lower { @ranked[higher].name != @ranked[lower].name }
+  }
+  claim every level in @ranked { not level.has_empty_bounds() }
+
+pub Levels is Equal
+
+pub fn Levels.new(take ranked: List<Level>) -> Levels fails LevelsError {
+  claim if succeeds { result.ranked.value == old ranked }
+
+  for rank, level in ranked {
+    if ranked[..rank].any(higher => higher.name == level.name) { fail :repeated_name(level.name) }
+    if level.has_empty_bounds() { fail :empty_bounds(level.name) }
+  }
+
+  Levels { ranked: Frozen.of(ranked) }
+}
+
+// A level's position, where 0 is the most important.
+pub fn Levels.rank_of(self, name: Str) -> Size? {
+  claim if result is some(rank) { rank < @ranked.size and @ranked[rank].name == name }
+  claim (result is none) == every level in @ranked { level.name != name }
+
+  @ranked.find_where(level => level.name == name)
+}
+
+fn Level.has_empty_bounds(self) -> Bool {
+  @rule is :summed(some(bounds)) and bounds.min > bounds.max
+}

@@ -1,0 +1,22 @@
+import layered { Level, Levels }
+
+test "levels keep the order that they were declared in" {
+  levels =
+    Levels([Level.bounded("rules", max: 9), Level.worst_first("overtime"), Level.summed("wishes")])
+  expect levels.ranked.map(level => level.name) == ["rules", "overtime", "wishes"]
+  expect levels.rank_of("rules") == 0 and levels.rank_of("wishes") == 2
+  expect levels.rank_of("Rules") is none
+}
+
+test "two levels can't share a name" {
+  expect Levels([
+    Level.summed("a"),
+    Level.summed("b"),
+    Level.worst_first("a"),
+  ]) fails :repeated_name("a")
+}
+
+test "bounds have to allow some total" {
+  expect Levels([Level.bounded("a", max: 2, min: 3)]) fails :empty_bounds("a")
+  expect Levels([Level.bounded("a", max: 2, min: 2)]).ranked.size == 1
+}
