@@ -2,4 +2,6 @@
 
 pub module
 
-part parts/levels
+import ./core/layer { Kind, Layer }
+
+part parts/levels, parts/score

@@ -1,0 +1,78 @@
+// The penalties on one level of a score. The sums that comparisons need are kept beside them, so a
+// change costs the same however many penalties there are.
+
+// Penalties with the same source and amount can't be told apart, so they're only counted.
+pub data Kind { source: Text, amount: Int } where amount > 0
+
+pub type Layer {
+  pub readonly counts: Map<Kind, Int> = Map(),
+  counts_by_amount: Map<Int, i128> = Map(),
+  pub readonly total: i128 = 0,
+}
+  // Neither map keeps a zero, so layers with the same penalties are equal, however they were made.
+  claim every kind, count in @counts { count != 0 and fits(kind, count) }
+  claim every _, count in @counts_by_amount { count != 0 }
+  // The sums are never out of date.
+  claim @total == total_of(@counts)
+  claim every amount: Int {
+    (@counts_by_amount.get(amount) else 0) == count_at(@counts, amount)
+  }
+
+pub Layer is Equal
+
+// The sum of all the penalties.
+pub spec fn total_of(counts: Map<Kind, Int>) -> Int {
+  counts.entry_list().sum(entry => entry.key.amount * entry.value)
+}
+
+// The number of penalties of one amount, from all sources.
+pub spec fn count_at(counts: Map<Kind, Int>, amount: Int) -> Int {
+  counts.entry_list().sum(entry => if entry.key.amount == amount { entry.value } else { 0 })
+}
+
+// The penalties of one kind have to add up to an Int, and so does their negation. A Map has fewer
+// than 2^32 entries, so any sum over a layer then fits in an i128.
+pub spec fn fits(kind: Kind, count: Int) -> Bool {
+  -Int.max_value() <= kind.amount * count <= Int.max_value()
+}
+
+pub fn Layer.new() -> Layer {
+  claim result.counts.is_empty() and result.total == 0
+
+  Layer {}
+}
+
+pub fn Layer.count(self, kind: Kind) -> Int { @counts.get(kind) else 0 }
+
+pub fn Layer.has_room(self, kind: Kind, change: Int) -> Bool {
+  claim result == fits(kind, @count(kind) + change)
+
+  count = @count(kind).checked_add(change) else return false
+  (i128(kind.amount) * count).abs() <= Int.max_value()
+}
+
+pub fn Layer.change_count(edit self, kind: Kind, change: Int) {
+  proved require fits(kind, @count(kind) + change)
+  claim @count(kind) == (old self).count(kind) + change
+  claim every other: Kind {
+    other == kind or @counts.get(other) == (old @counts).get(other)
+  }
+
+  claim @total == old @total + kind.amount * change
+  claim every amount: Int {
+    count_at(@counts, amount)
+      == count_at(old @counts, amount) + if amount == kind.amount { change } else { 0 }
+  }
+
+  count = @count(kind) + change
+  if count == 0 { @counts.swap_remove(kind) } else { @counts.set(kind, count) }
+
+  at_amount = (@counts_by_amount.get(kind.amount) else 0) + change
+  if at_amount == 0 {
+    @counts_by_amount.swap_remove(kind.amount)
+  } else {
+    @counts_by_amount.set(kind.amount, at_amount)
+  }
+
+  @total += i128(kind.amount) * change
+}

@@ -1,0 +1,69 @@
+// Scores, and the penalties that they hold.
+
+part of layered
+
+// Penalties from one source that have the same level and amount. A negative count is a credit,
+// which is what's left by subtracting a penalty that wasn't there.
+pub data Penalty { level: Text, source: Text, amount: Int, count: Int }
+
+pub type ScoreError = unknown_level(Text) | negative_amount(Int) | overflow(Text)
+
+pub ScoreError is Shown {
+  fn text(self) -> Text {
+    match self {
+      :unknown_level(name) => "there's no level named \"{name}\""
+      :negative_amount(amount) => "a penalty can't be negative, but this one is {amount}"
+      :overflow(source) => "equal penalties from \"{source}\" add up to more than an Int holds"
+    }
+  }
+}
+
+// Two scores are == if they have the same levels and the same penalties from the same sources.
+pub type Score { pub readonly levels: Levels, layers: List<Layer> }
+  where layers.size == levels.ranked.size
+
+pub Score is Equal
+
+// A score with no penalties.
+pub fn Score.new(levels: Levels) -> Score {
+  claim result.levels == levels and every layer in result.layers { layer.counts.is_empty() }
+
+  Score { levels, layers: List.filled(levels.ranked.size, Layer()) }
+}
+
+// Adds a penalty, count times over. A negative count takes penalties away, and an amount of zero
+// is no penalty at all.
+pub fn Score.penalize(edit self, level: Str, source: Str, amount: Int, count: Int = 1)
+    fails ScoreError {
+  claim if fails { identical(self, old self) }
+
+  rank = @levels.rank_of(level) else fail :unknown_level(level)
+  if amount < 0 { fail :negative_amount(amount) }
+  if amount == 0 { return }
+
+  kind = Kind { source, amount }
+  if not @layers[rank].has_room(kind, count) { fail :overflow(source) }
+  @layers[rank].change_count(kind, count)
+}
+
+// The sum of a level's penalties, whichever way that level is judged.
+pub fn Score.total(self, level: Str) -> i128 fails ScoreError {
+  rank = @levels.rank_of(level) else fail :unknown_level(level)
+  @layers[rank].total
+}
+
+// All the penalties, in order of level, then with the largest amount first, and then by source.
+pub fn Score.penalties(self) -> List<Penalty> {
+  var all = List<Penalty>()
+  for rank, layer in @layers {
+    level = @levels.ranked[rank].name
+    var penalties = layer.counts.map((kind, count) => {
+      Penalty { level, source: kind.source, amount: kind.amount, count }
+    })
+
+    penalties.sort_by(penalty => (-penalty.amount, penalty.source[..]))
+    all.append(penalties)
+  }
+
+  all
+}
