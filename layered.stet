@@ -2,6 +2,6 @@
 
 pub module
 
-import ./core/layer { Kind, Layer }
+import ./core/layer { Kind, Layer, Sign }
 
-part parts/levels, parts/score
+part parts/levels, parts/score, parts/arithmetic

@@ -76,3 +76,53 @@ pub fn Layer.change_count(edit self, kind: Kind, change: Int) {
 
   @total += i128(kind.amount) * change
 }
+
+// Whether a layer is added or subtracted.
+pub type Sign = Int where it == 1 or it == -1
+
+// A source whose penalties wouldn't fit if the other layer were added with this sign.
+pub fn Layer.find_overflow(self, other: Layer, sign: Sign) -> Text? {
+  claim (result is none) == @can_add(other, sign)
+
+  for kind, count in other.counts {
+    if not @has_room(kind, sign * count) { return kind.source }
+  }
+
+  none
+}
+
+pub fn Layer.add(edit self, other: Layer, sign: Sign) {
+  proved require @can_add(other, sign)
+  claim @is_sum(old self, other, sign)
+
+  for kind, count in other.counts {
+    spec done = other.counts.entry_list()[..other.counts.size - _rest.size()]
+
+    invariant every each: Kind {
+      @count(each)
+        == (old self).count(each) + if _rest.has(each) { 0 } else { sign * other.count(each) }
+    }
+
+    invariant @total == old @total + sign * done.sum(entry => entry.key.amount * entry.value)
+    invariant every amount: Int {
+      count_at(@counts, amount)
+        == count_at(old @counts, amount)
+          + sign * done.sum(entry => if entry.key.amount == amount { entry.value } else { 0 })
+    }
+
+    @change_count(kind, sign * count)
+  }
+}
+
+pub spec fn Layer.can_add(self, other: Layer, sign: Int) -> Bool {
+  every kind, count in other.counts { fits(kind, @count(kind) + sign * count) }
+}
+
+// Whether this layer is a + sign * b.
+pub spec fn Layer.is_sum(self, a: Layer, b: Layer, sign: Int) -> Bool {
+  (every kind: Kind { @count(kind) == a.count(kind) + sign * b.count(kind) })
+    and @total == a.total + sign * b.total
+    and every amount: Int {
+      count_at(@counts, amount) == count_at(a.counts, amount) + sign * count_at(b.counts, amount)
+    }
+}

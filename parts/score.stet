@@ -6,7 +6,7 @@ part of layered
 // which is what's left by subtracting a penalty that wasn't there.
 pub data Penalty { level: Text, source: Text, amount: Int, count: Int }
 
-pub type ScoreError = unknown_level(Text) | negative_amount(Int) | overflow(Text)
+pub type ScoreError = unknown_level(Text) | negative_amount(Int) | overflow(Text) | different_levels
 
 pub ScoreError is Shown {
   fn text(self) -> Text {
@@ -14,6 +14,7 @@ pub ScoreError is Shown {
       :unknown_level(name) => "there's no level named \"{name}\""
       :negative_amount(amount) => "a penalty can't be negative, but this one is {amount}"
       :overflow(source) => "equal penalties from \"{source}\" add up to more than an Int holds"
+      :different_levels => "the scores were made with different levels"
     }
   }
 }

@@ -10,3 +10,19 @@ pub fn rota(penalties: [(Str, Str, Int)]) -> Score {
   for (level, source, amount) in penalties { score.penalize(level, source, amount) }
   score
 }
+
+// Generated penalties have only a few levels, sources and amounts, so that they often meet.
+pub type LevelName = rules | overtime | wishes
+pub type Person = ann | bob | cat
+pub type SmallAmount = Int where 0 <= it <= 4
+pub data Entry { level: LevelName, person: Person, amount: SmallAmount, is_credit: Bool }
+
+pub fn score_of(entries: [Entry]) -> Score {
+  var score = rota([])
+  for entry in entries {
+    count = if entry.is_credit { -1 } else { 1 }
+    score.penalize(entry.level.name, entry.person.name, entry.amount, count)
+  }
+
+  score
+}

@@ -1,0 +1,74 @@
+// Adding and subtracting scores.
+
+part of layered
+
+// Adds another score's penalties. The time that it takes depends only on the other score's size.
+pub fn Score.add(edit self, other: Score) fails ScoreError {
+  claim succeeds == (old self).can_add(other, 1)
+  claim if succeeds { @is_sum(old self, other, 1) } else { identical(self, old self) }
+
+  @add_signed(other, 1)
+}
+
+// Takes another score's penalties away. Any that aren't in this score are left as credits.
+pub fn Score.subtract(edit self, other: Score) fails ScoreError {
+  claim succeeds == (old self).can_add(other, -1)
+  claim if succeeds { @is_sum(old self, other, -1) } else { identical(self, old self) }
+
+  @add_signed(other, -1)
+}
+
+// Like add, but returns a new score.
+pub fn Score.plus(take self, other: Score) -> Score fails ScoreError {
+  claim succeeds == (old self).can_add(other, 1)
+  claim if succeeds { result.is_sum(old self, other, 1) }
+
+  @add(other)
+  self
+}
+
+// Like subtract, but returns a new score.
+pub fn Score.minus(take self, other: Score) -> Score fails ScoreError {
+  claim succeeds == (old self).can_add(other, -1)
+  claim if succeeds { result.is_sum(old self, other, -1) }
+
+  @subtract(other)
+  self
+}
+
+fn Score.add_signed(edit self, other: Score, sign: Sign) fails ScoreError {
+  claim succeeds == (old self).can_add(other, sign)
+  claim if succeeds { @is_sum(old self, other, sign) } else { identical(self, old self) }
+
+  if @levels != other.levels { fail :different_levels }
+
+  // Every level is checked before any is changed, so that a refusal changes nothing.
+  for rank, layer in other.layers {
+    invariant every done in 0..rank { @layers[done].can_add(other.layers[done], sign) }
+
+    if @layers[rank].find_overflow(layer, sign) is some(source) { fail :overflow(source) }
+  }
+
+  for rank, layer in other.layers {
+    invariant every done in 0..rank {
+      @layers[done].is_sum((old @layers)[done], other.layers[done], sign)
+    }
+
+    invariant every left in rank..@layers.size { identical(@layers[left], (old @layers)[left]) }
+
+    @layers[rank].add(layer, sign)
+  }
+}
+
+// The scores have the same levels, and self + sign * other doesn't overflow.
+pub spec fn Score.can_add(self, other: Score, sign: Int) -> Bool {
+  @levels == other.levels
+    and every rank, layer in @layers { layer.can_add(other.layers[rank], sign) }
+}
+
+// Whether this score is a + sign * b.
+pub spec fn Score.is_sum(self, a: Score, b: Score, sign: Int) -> Bool {
+  @levels == a.levels
+    and @levels == b.levels
+    and every rank, layer in @layers { layer.is_sum(a.layers[rank], b.layers[rank], sign) }
+}
