@@ -2,6 +2,6 @@
 
 pub module
 
-import ./core/layer { Kind, Layer, Sign }
+import ./core/layer { Kind, Layer, Sign, count_at, total_of }
 
-part parts/levels, parts/score, parts/arithmetic
+part parts/levels, parts/score, parts/arithmetic, parts/order

@@ -44,6 +44,39 @@ pub fn Layer.new() -> Layer {
 
 pub fn Layer.count(self, kind: Kind) -> Int { @counts.get(kind) else 0 }
 
+// The number of penalties of one amount, from all sources.
+pub fn Layer.count_of_amount(self, amount: Int) -> i128 {
+  claim result == count_at(@counts, amount)
+
+  @counts_by_amount.get(amount) else 0
+}
+
+// The largest amount that the two layers have different numbers of. If you line up each layer's
+// penalties with the worst first, it's the larger one in the first pair that differs.
+pub fn Layer.worst_difference(self, other: Layer) -> Int? {
+  claim if result is some(worst) { count_at(@counts, worst) != count_at(other.counts, worst) }
+  claim every amount: Int {
+    if count_at(@counts, amount) != count_at(other.counts, amount) {
+      result is some(worst) and amount <= worst
+    }
+  }
+
+  var worst: Int? = none
+  for amount, count in @counts_by_amount {
+    if is_above(amount, worst) and count != other.count_of_amount(amount) { worst = amount }
+  }
+
+  for amount, count in other.counts_by_amount {
+    if is_above(amount, worst) and count != @count_of_amount(amount) { worst = amount }
+  }
+
+  worst
+}
+
+fn is_above(amount: Int, worst: Int?) -> Bool {
+  if worst is some(known) { amount > known } else { true }
+}
+
 pub fn Layer.has_room(self, kind: Kind, change: Int) -> Bool {
   claim result == fits(kind, @count(kind) + change)
 
