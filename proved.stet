@@ -21,3 +21,46 @@ pub fn adding_undoes_subtracting(original: Score, other: Score) -> Bool {
   score.add(other)
   score == original
 }
+
+// A score that gets one more penalty is worse for it, whatever is then gained at lower levels.
+pub fn no_gain_makes_up_for_a_higher_loss(
+  original: Score,
+  level: Str,
+  source: Str,
+  amount: Int,
+  gain: Score,
+) -> Bool {
+  require amount > 0
+  claim if succeeds and original.levels.rank_of(level) is some(rank) and gain.is_only_below(rank) {
+    result
+  }
+
+  var score = copy original
+  score.penalize(level, source, amount)
+  score.subtract(gain)
+  original.is_better_than(score) and not score.is_better_than(original)
+}
+
+// The order never goes round in a circle, so a search can't improve its way back to its start.
+pub proof fn the_order_has_no_circles(a: Score, b: Score, c: Score) {
+  require a.levels == b.levels, b.levels == c.levels
+  claim not a.is_better_than(a)
+  claim if a.is_better_than(b) and b.is_better_than(c) { a.is_better_than(c) }
+}
+
+// Adding the same score to two others doesn't change which is better. So a move can be judged by
+// comparing what it changes with an empty score.
+pub fn adding_to_both_keeps_the_order(a: Score, b: Score, extra: Score) -> Bool {
+  claim if succeeds { result }
+
+  a_sum = a.plus(extra)
+  b_sum = b.plus(extra)
+  prove every rank in 0..a.levels.ranked.size {
+    if a.levels == b.levels {
+      a_sum.ties_at(b_sum, rank) == a.ties_at(b, rank)
+        and a_sum.wins_at(b_sum, rank) == a.wins_at(b, rank)
+    }
+  }
+
+  a_sum.is_better_than(b_sum) == a.is_better_than(b)
+}

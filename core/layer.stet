@@ -86,16 +86,7 @@ pub fn Layer.has_room(self, kind: Kind, change: Int) -> Bool {
 
 pub fn Layer.change_count(edit self, kind: Kind, change: Int) {
   proved require fits(kind, @count(kind) + change)
-  claim @count(kind) == (old self).count(kind) + change
-  claim every other: Kind {
-    other == kind or @counts.get(other) == (old @counts).get(other)
-  }
-
-  claim @total == old @total + kind.amount * change
-  claim every amount: Int {
-    count_at(@counts, amount)
-      == count_at(old @counts, amount) + if amount == kind.amount { change } else { 0 }
-  }
+  claim @has_gained(old self, kind.source, kind.amount, change)
 
   count = @count(kind) + change
   if count == 0 { @counts.swap_remove(kind) } else { @counts.set(kind, count) }
@@ -145,6 +136,20 @@ pub fn Layer.add(edit self, other: Layer, sign: Sign) {
 
     @change_count(kind, sign * count)
   }
+}
+
+// Whether this layer is the earlier one with count more penalties of one source and amount.
+pub spec fn Layer.has_gained(self, earlier: Layer, source: Str, amount: Int, count: Int) -> Bool {
+  (every kind: Kind {
+    @count(kind)
+      == earlier.count(kind)
+        + if kind.source == source and kind.amount == amount { count } else { 0 }
+  })
+    and @total == earlier.total + amount * count
+    and every each: Int {
+      count_at(@counts, each)
+        == count_at(earlier.counts, each) + if each == amount and amount > 0 { count } else { 0 }
+    }
 }
 
 pub spec fn Layer.can_add(self, other: Layer, sign: Int) -> Bool {

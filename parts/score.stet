@@ -36,7 +36,18 @@ pub fn Score.new(levels: Levels) -> Score {
 // is no penalty at all.
 pub fn Score.penalize(edit self, level: Str, source: Str, amount: Int, count: Int = 1)
     fails ScoreError {
+  claim succeeds
+    == ((old @levels).rank_of(level) is some(at)
+      and amount >= 0
+      and (amount == 0 or (old @layers)[at].has_room(Kind { source, amount }, count)))
   claim if fails { identical(self, old self) }
+  claim @levels == old @levels
+  claim if succeeds and @levels.rank_of(level) is some(changed) {
+    @layers[changed].has_gained((old @layers)[changed], source, amount, count)
+      and every other, layer in @layers {
+        other == changed or identical(layer, (old @layers)[other])
+      }
+  }
 
   rank = @levels.rank_of(level) else fail :unknown_level(level)
   if amount < 0 { fail :negative_amount(amount) }
@@ -67,4 +78,9 @@ pub fn Score.penalties(self) -> List<Penalty> {
   }
 
   all
+}
+
+// The score has no penalties or credits at this rank or above it.
+pub spec fn Score.is_only_below(self, rank: Int) -> Bool {
+  every at, layer in @layers { at > rank or layer.counts.is_empty() }
 }
