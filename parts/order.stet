@@ -24,6 +24,12 @@ fn Score.first_difference(self, other: Score) -> Difference? fails ScoreError {
       and @ties_above(other, found.rank)
       and found.left == measured(@layers[found.rank], found.measure)
       and found.right == measured(other.layers[found.rank], found.measure)
+      and decides(
+        found.measure,
+        @levels.ranked[found.rank].rule,
+        @layers[found.rank],
+        other.layers[found.rank],
+      )
       and not @ties_at(other, found.rank)
       and @wins_at(other, found.rank) == (found.left < found.right)
       and other.wins_at(self, found.rank) == (found.left >= found.right)
@@ -46,7 +52,7 @@ fn Score.first_difference(self, other: Score) -> Difference? fails ScoreError {
 fn deciding_measure(rule: Rule, left: Layer, right: Layer) -> Measure? {
   claim (result is none) == ties(rule, left, right)
   claim if result is some(measure) {
-    measured(left, measure) != measured(right, measure)
+    decides(measure, rule, left, right)
       and wins(rule, left, right) == (measured(left, measure) < measured(right, measure))
       and wins(rule, right, left) == (measured(left, measure) > measured(right, measure))
   }
@@ -101,6 +107,16 @@ spec fn wins(rule: Rule, a: Layer, b: Layer) -> Bool {
       count_at(a.counts, amount) < count_at(b.counts, amount) and every worse: Int {
         if worse > amount { count_at(a.counts, worse) == count_at(b.counts, worse) }
       }
+    }
+  }
+}
+
+// The measure is the rule's own, and is the first of those that the layers differ in.
+spec fn decides(measure: Measure, rule: Rule, a: Layer, b: Layer) -> Bool {
+  measured(a, measure) != measured(b, measure) and match measure {
+    :total => rule is :summed(_)
+    :count_of(amount) => rule is :worst_first and every worse: Int {
+      if worse > amount { count_at(a.counts, worse) == count_at(b.counts, worse) }
     }
   }
 }

@@ -1,0 +1,154 @@
+// Why one score is better than another.
+
+part of layered
+
+// How the left score stands against the right one, as in left.compare(right).
+pub type Comparison = better(Reason) | tie | worse(Reason)
+
+// The level that decided a comparison, and what each score measures there.
+pub data Reason {
+  level: Text,
+  measure: Measure,
+  left: i128,
+  right: i128,
+  // The sources whose shares differ. The first is the one that counts most against the loser, and
+  // any that count in the loser's favor are last. Those that count equally are in order of name.
+  sources: List<Share>,
+}
+
+// One source's part of what each score measures.
+pub data Share { source: Text, left: i128, right: i128 }
+
+// Says which score is better, and why. It reads all of the deciding level's penalties, so a search
+// that doesn't need the reason should use is_better_than.
+pub fn Score.compare(self, other: Score) -> Comparison fails ScoreError {
+  claim succeeds == (@levels == other.levels)
+  claim if succeeds {
+    match result {
+      :better(reason) => any rank in 0..@layers.size {
+        @ties_above(other, rank) and @wins_at(other, rank) and reason.describes(self, other, rank)
+      }
+      :tie => @ties_above(other, @layers.size)
+      :worse(reason) => any rank in 0..@layers.size {
+        @ties_above(other, rank)
+          and other.wins_at(self, rank)
+          and reason.describes(self, other, rank)
+      }
+    }
+  }
+
+  Difference { rank, measure, left, right } = @first_difference(other) else return :tie
+  var sources = differing_shares(measure, @layers[rank], other.layers[rank])
+  toward_loser = if left < right { 1 } else { -1 }
+  sources.sort_by(share => (toward_loser * (share.left - share.right), share.source[..]))
+
+  reason = Reason { level: @levels.ranked[rank].name, measure, left, right, sources }
+  if left < right { :better(reason) } else { :worse(reason) }
+}
+
+fn differing_shares(measure: Measure, left: Layer, right: Layer) -> List<Share> {
+  claim are_differing_shares(result, measure, left, right)
+
+  on_left = measure.by_source(left)
+  on_right = measure.by_source(right)
+  sources = Set.of(on_left.keys()).union(Set.of(on_right.keys())).keys()
+  var shares = List<Share>()
+  for at, source in sources {
+    invariant every done in sources[..at] {
+      if share_of(left, measure, done) != share_of(right, measure, done) {
+        any each in shares { each.source == done }
+      }
+    }
+
+    share = Share { source, left: on_left.get(source) else 0, right: on_right.get(source) else 0 }
+    if share.left != share.right { shares.push(share) }
+  }
+
+  prove every source: Text {
+    if on_left.has(source) or on_right.has(source) { sources.has(source) }
+  }
+
+  shares
+}
+
+fn Measure.by_source(self, layer: Layer) -> Map<Text, i128> {
+  claim every source: Text { (result.get(source) else 0) == share_of(layer, self, source) }
+
+  var parts = Map<Text, i128>()
+  for kind, count in layer.counts {
+    spec done = layer.counts.entry_list()[..layer.counts.size - _rest.size()]
+
+    invariant every source: Text { (parts.get(source) else 0) == share_in(done, self, source) }
+
+    match self {
+      :total => parts.get_or_insert(kind.source, 0) += i128(kind.amount) * count
+      :count_of(amount) => if kind.amount == amount { parts.get_or_insert(kind.source, 0) += count }
+    }
+  }
+
+  parts
+}
+
+// Prints as "worse on rules, by total: 3 vs 1 (Ann 3 vs 0, Bob 0 vs 1)".
+pub Comparison is Shown {
+  fn text(self) -> Text {
+    match self {
+      :better(reason) => "better on {reason}"
+      :tie => "tied on every level"
+      :worse(reason) => "worse on {reason}"
+    }
+  }
+}
+
+pub Reason is Shown {
+  fn text(self) -> Text {
+    what = match @measure {
+      :total => "total"
+      :count_of(amount) => "penalties of size {amount}"
+    }
+
+    shares = @sources.map(share => "{share.source} {share.left} vs {share.right}")
+    "{@level}, by {what}: {@left} vs {@right} ({shares.join(", ")})"
+  }
+}
+
+spec fn Reason.describes(self, left: Score, right: Score, rank: Int) -> Bool {
+  0 <= rank < min(left.layers.size, right.layers.size)
+    and @level == left.levels.ranked[rank].name
+    and decides(@measure, left.levels.ranked[rank].rule, left.layers[rank], right.layers[rank])
+    and @left == measured(left.layers[rank], @measure)
+    and @right == measured(right.layers[rank], @measure)
+    and are_differing_shares(@sources, @measure, left.layers[rank], right.layers[rank])
+}
+
+// Each share is right, and they name just the sources whose shares differ.
+spec fn are_differing_shares(shares: [Share], measure: Measure, left: Layer, right: Layer) -> Bool {
+  (every share in shares {
+    share.left == share_of(left, measure, share.source)
+      and share.right == share_of(right, measure, share.source)
+      and share.left != share.right
+  })
+    and every source: Text {
+      if share_of(left, measure, source) != share_of(right, measure, source) {
+        any share in shares { share.source == source }
+      }
+    }
+}
+
+spec fn share_of(layer: Layer, measure: Measure, source: Str) -> Int {
+  share_in(layer.counts.entry_list(), measure, source)
+}
+
+spec fn share_in(entries: [MapEntry<Kind, Int>], measure: Measure, source: Str) -> Int {
+  entries.sum(entry => {
+    if entry.key.source == source { weight_of(entry.key.amount, measure) * entry.value } else { 0 }
+  })
+}
+
+// What one penalty adds to a measure.
+spec fn weight_of(amount: Int, measure: Measure) -> Int {
+  match measure {
+    :total => amount
+    :count_of(counted) => if amount == counted { 1 } else { 0 }
+  }
+}

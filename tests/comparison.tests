@@ -1,0 +1,87 @@
+import layered { Level, Levels, Reason, Score, Share }
+import ./helpers { Entry, LevelName, rota, score_of }
+import ./model
+
+test "a summed level names the sources that differ, with the most to blame first" {
+  a = rota([
+    ("rules", "Dan", 1),
+    ("wishes", "Eve", 2),
+    ("wishes", "Cat", 2),
+    ("wishes", "Dan", 4),
+    ("wishes", "Ann", 7),
+  ])
+  b = rota([
+    ("rules", "Eve", 1),
+    ("wishes", "Bob", 5),
+    ("wishes", "Dan", 1),
+    ("wishes", "Ann", 3),
+    ("wishes", "Ann", 4),
+  ])
+  expect a.compare(b) == :worse(Reason {
+    level: "wishes",
+    measure: :total,
+    left: 15,
+    right: 13,
+    sources: [
+      Share { source: "Dan", left: 4, right: 1 },
+      Share { source: "Cat", left: 2, right: 0 },
+      Share { source: "Eve", left: 2, right: 0 },
+      Share { source: "Bob", left: 0, right: 5 },
+    ],
+  })
+
+  expect b.compare(a) is :better(reason)
+    and reason.sources.map(share => share.source) == ["Dan", "Cat", "Eve", "Bob"]
+}
+
+test "a worst-first level names only the sources of the deciding amount" {
+  a = rota([("overtime", "Ann", 5), ("overtime", "Bob", 2), ("overtime", "Dan", 2)])
+  b = rota([("overtime", "Cat", 5), ("overtime", "Bob", 3)])
+  expect a.compare(b) == :better(Reason {
+    level: "overtime",
+    measure: :count_of(3),
+    left: 0,
+    right: 1,
+    sources: [Share { source: "Bob", left: 0, right: 1 }],
+  })
+}
+
+test "a comparison prints its level and sources" {
+  a = rota([("rules", "Ann", 3)])
+  b = rota([("rules", "Bob", 1)])
+  expect "{a.compare(b)}" == "worse on rules, by total: 3 vs 1 (Ann 3 vs 0, Bob 0 vs 1)"
+  expect "{a.compare(a)}" == "tied on every level"
+  expect "{rota([]).compare(rota([("overtime", "Cat", 4)]))}"
+    == "better on overtime, by penalties of size 4: 0 vs 1 (Cat 0 vs 1)"
+}
+
+test "scores with different levels have no comparison" {
+  expect rota([]).compare(Score(Levels([Level.summed("rules")]))) fails :different_levels
+}
+
+test "scores with no levels tie" {
+  empty = Score(Levels([]))
+  expect empty.compare(empty) == :tie
+}
+
+test "the model agrees on the level, and the sources account for the whole gap" (
+  a: List<Entry>,
+  b: List<Entry>,
+) {
+  highest = Int(each(LevelName.all))
+  left = a.filter(entry => Int(entry.level) >= highest)
+  right = b.filter(entry => Int(entry.level) >= highest)
+  comparison = score_of(left).compare(score_of(right))
+  outcome = model.judge(left, right)
+  match comparison {
+    :tie => expect outcome is none
+    :better(reason) | :worse(reason) => {
+      expect outcome?.level.name == reason.level
+        and outcome?.left_wins == (comparison is :better(_))
+      gaps = reason.sources.map(share => Int(share.left - share.right))
+      expect gaps.sum() == reason.left - reason.right
+      expect Set.of(reason.sources.map(share => share.source)).size == gaps.size
+      expect (if comparison is :better(_) { gaps } else { gaps.reversed() }).is_sorted()
+    }
+  }
+}
