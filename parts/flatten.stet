@@ -1,0 +1,142 @@
+// Turning a score into one integer, for tools that only take a number.
+
+part of layered
+
+pub type FlattenError = not_bounded(Text) | overflow(Text) | out_of_bounds(Text) | different_levels
+
+pub FlattenError is Shown {
+  fn text(self) -> Text {
+    match self {
+      :not_bounded(level) => "the level \"{level}\" isn't a bounded sum, so it can't be flattened"
+      :overflow(level) => "flattening from the level \"{level}\" down could pass the limit"
+      :out_of_bounds(level) => "the total on the level \"{level}\" is outside its bounds"
+      :different_levels => "the score and the flattener were made with different levels"
+    }
+  }
+}
+
+// The furthest from zero that a flattened number may be.
+pub type Limit = Int where it > 0
+
+// Flattens a score by multiplying each level's total by its weight, and adding those up. A level's
+// weight is one more than the most that all the levels below it can differ by.
+pub type Flattener {
+  pub readonly levels: Levels,
+  pub readonly weights: List<Int>,
+  pub readonly limit: Limit,
+} where weights.size == levels.ranked.size
+  claim can_flatten(@levels.ranked, @limit)
+  claim every rank, weight in @weights { weight == weight_at(@levels.ranked, rank) }
+
+// Fails unless every score within the bounds can be flattened, so a search can't overflow later.
+// For a tool that holds numbers as 64-bit floats, pass a limit of 1 << 53.
+pub fn Flattener.new(levels: Levels, limit: Limit = Int.max_value()) -> Flattener
+    fails FlattenError {
+  claim succeeds == can_flatten(levels.ranked, limit)
+  claim if succeeds { result.levels == levels and result.limit == limit }
+
+  var weights = List.filled(levels.ranked.size, 0), least: i128 = 0, greatest: i128 = 0
+  for rank, level in reverse levels.ranked {
+    invariant least == least_from(levels.ranked, rank)
+      and greatest == greatest_from(levels.ranked, rank)
+    invariant every done in rank..weights.size {
+      fits_from(levels.ranked, done, limit) and weights[done] == weight_at(levels.ranked, done)
+    }
+
+    :summed(some(bounds)) = level.rule else fail :not_bounded(level.name)
+    weight = greatest - least + 1
+    if weight > limit { fail :overflow(level.name) }
+
+    least += weight * bounds.min
+    greatest += weight * bounds.max
+    if least < -limit or greatest > limit { fail :overflow(level.name) }
+    weights[rank] = Int(weight)
+  }
+
+  Flattener { levels, weights, limit }
+}
+
+// The better score gets the smaller number, and scores that tie get the same one.
+pub fn Flattener.flatten(self, score: Score) -> Int fails FlattenError {
+  claim succeeds == (score.levels == @levels and score.is_in_bounds())
+  claim if succeeds {
+    result == flat_from(score, 0) and -@limit <= result <= @limit
+  }
+
+  if score.levels != @levels { fail :different_levels }
+
+  // This goes from the lowest level up, since those are the partial sums that are known to fit.
+  var flat = 0
+  for rank, level in reverse @levels.ranked {
+    invariant flat == flat_from(score, rank)
+    invariant least_from(@levels.ranked, rank) <= flat <= greatest_from(@levels.ranked, rank)
+    invariant every done in rank..@weights.size {
+      @levels.ranked[done].allows(score.layers[done].total)
+    }
+
+    total = score.layers[rank].total
+    if not level.allows(total) { fail :out_of_bounds(level.name) }
+    flat = Int(@weights[rank] * total + flat)
+  }
+
+  flat
+}
+
+fn Level.allows(self, total: i128) -> Bool {
+  @rule is :summed(some(bounds)) and bounds.min <= total <= bounds.max
+}
+
+// Every level is a bounded sum, and the score's total there is within its bounds.
+pub spec fn Score.is_in_bounds(self) -> Bool {
+  every rank, level in @levels.ranked {
+    level.rule is :summed(some(bounds))
+      and bounds.min <= total_of(@layers[rank].counts) <= bounds.max
+  }
+}
+
+spec fn can_flatten(ranked: [Level], limit: Int) -> Bool {
+  every rank in 0..ranked.size { fits_from(ranked, rank, limit) }
+}
+
+// The level is a bounded sum, and neither its weight nor the sum from there down can pass the
+// limit.
+spec fn fits_from(ranked: [Level], rank: Int, limit: Int) -> Bool {
+  ranked.get(rank)?.rule is some(:summed(some(_)))
+    and weight_at(ranked, rank) <= limit
+    and -limit <= least_from(ranked, rank)
+    and greatest_from(ranked, rank) <= limit
+}
+
+// The product of the number of totals that each lower level allows.
+spec fn weight_at(ranked: [Level], rank: Int) -> Int {
+  decreases ranked.size - rank
+
+  below = ranked.get(rank + 1) else return 1
+  weight_at(ranked, rank + 1) * (bounds_of(below).max - bounds_of(below).min + 1)
+}
+
+spec fn least_from(ranked: [Level], rank: Int) -> Int {
+  decreases ranked.size - rank
+
+  level = ranked.get(rank) else return 0
+  weight_at(ranked, rank) * bounds_of(level).min + least_from(ranked, rank + 1)
+}
+
+spec fn greatest_from(ranked: [Level], rank: Int) -> Int {
+  claim result - least_from(ranked, rank) + 1 == weight_at(ranked, rank - 1)
+  decreases ranked.size - rank
+
+  level = ranked.get(rank) else return 0
+  weight_at(ranked, rank) * bounds_of(level).max + greatest_from(ranked, rank + 1)
+}
+
+spec fn flat_from(score: Score, rank: Int) -> Int {
+  decreases score.layers.size - rank
+
+  layer = score.layers.get(rank) else return 0
+  weight_at(score.levels.ranked, rank) * layer.total + flat_from(score, rank + 1)
+}
+
+spec fn bounds_of(level: Level) -> Bounds {
+  if level.rule is :summed(some(bounds)) { bounds } else { Bounds { min: 0, max: 0 } }
+}

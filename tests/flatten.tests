@@ -1,0 +1,82 @@
+import layered { Flattener, Level, Levels, Score }
+
+// Levels named "0", "1" and so on, from each one's min and max.
+fn bounded(ranges: [(Int, Int)]) -> Levels {
+  Levels(List.filled_by(ranges.size, rank => {
+    Level.bounded("{rank}", max: ranges[rank].1, min: ranges[rank].0)
+  }))
+}
+
+fn with_totals(levels: Levels, totals: [Int]) -> Score {
+  var score = Score(levels)
+  for rank, total in totals { score.penalize("{rank}", "Ann", 1, count: total) }
+  score
+}
+
+test "each weight is one more than the levels below can differ by" {
+  levels = bounded([(0, 5), (-4, 5), (0, 99)])
+  flattener = Flattener(levels)
+  expect flattener.weights == [1000, 100, 1]
+  expect flattener.flatten(with_totals(levels, [2, 3, 45])) == 2345
+  expect flattener.flatten(with_totals(levels, [0, -4, 1])) == -399
+  expect flattener.flatten(Score(levels)) == 0
+}
+
+test "every two scores within small bounds flatten in the order that they compare" {
+  levels = bounded([(-1, 1), each((0, 0), (2, 3), (-3, -1)), (-2, 1)])
+  :summed(some(middle)) = levels.ranked[1].rule else panic("it was just declared")
+  flattener = Flattener(levels)
+  var scores = List<Score>()
+  for a in -1..=1 {
+    for b in middle.min..=middle.max {
+      for c in -2..=1 { scores.push(with_totals(levels, [a, b, c])) }
+    }
+  }
+
+  for a in scores {
+    for b in scores {
+      expect (flattener.flatten(a) < flattener.flatten(b)) == a.is_better_than(b)
+      expect (flattener.flatten(a) == flattener.flatten(b)) == (a.compare(b) == :tie)
+    }
+  }
+}
+
+test "a worst-first or unbounded level can't be flattened" {
+  level = each(Level.worst_first("b"), Level.summed("b"))
+  expect Flattener(Levels([Level.bounded("a", max: 1), level])) fails :not_bounded("b")
+}
+
+test "a score outside the bounds is refused, and so is one with other levels" {
+  levels = bounded([(0, 5), (0, 9)])
+  flattener = Flattener(levels)
+  expect flattener.flatten(with_totals(levels, [0, each(-1, 10)])) fails :out_of_bounds("1")
+  expect flattener.flatten(with_totals(levels, [6, 0])) fails :out_of_bounds("0")
+  expect flattener.flatten(Score(bounded([(0, 5), (0, 8)]))) fails :different_levels
+}
+
+test "a total that's too large for an Int is out of bounds" {
+  levels = bounded([(0, Int.max_value())])
+  var score = with_totals(levels, [Int.max_value()])
+  expect Flattener(levels).flatten(score) == Int.max_value()
+  score.penalize("0", "Bob", 1)
+  expect Flattener(levels).flatten(score) fails :out_of_bounds("0")
+}
+
+test "63 levels of one bit each just fit, and 64 are refused" {
+  levels = bounded(List.filled(63, (0, 1)))
+  expect Flattener(levels).flatten(with_totals(levels, List.filled(63, 1))) == Int.max_value()
+  expect Flattener(bounded(List.filled(64, (0, 1)))) fails :overflow("0")
+}
+
+test "the widest bounds are refused, and don't overflow the check itself" {
+  (least, most) = (Int.min_value(), Int.max_value())
+  expect Flattener(bounded([(least, 0)])) fails :overflow("0")
+  expect Flattener(bounded([(least, most), (-most, most)])) fails :overflow("0")
+  expect Flattener(bounded([(least, most), (1, most)])) fails :overflow("0")
+}
+
+test "a smaller limit holds on both sides of zero" {
+  levels = bounded(each([(0, 9), (0, 99)], [(-9, 0), (-99, 0)]))
+  expect Flattener(levels, limit: 999).weights == [100, 1]
+  expect Flattener(levels, limit: 998) fails :overflow("0")
+}
