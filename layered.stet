@@ -5,3 +5,4 @@ pub module
 import ./core/layer { Kind, Layer, Sign, count_at, total_of }
 
 part parts/levels, parts/score, parts/arithmetic, parts/order, parts/comparison, parts/flatten
+part proofs/flatten
