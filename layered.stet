@@ -2,7 +2,10 @@
 
 pub module
 
-import ./core/layer { Kind, Layer, Sign, count_at, total_of }
+// An overflow has to be refused, and never left to a guard.
+must only panic explicitly
+
+import ./core/layer { Kind, Layer, Sign, count_at, is_within, total_of }
 
 part parts/levels, parts/score, parts/arithmetic, parts/order, parts/comparison, parts/flatten
 part proofs/flatten

@@ -36,6 +36,11 @@ pub spec fn fits(kind: Kind, count: Int) -> Bool {
   -Int.max_value() <= kind.amount * count <= Int.max_value()
 }
 
+// The sum is no further from zero than this many Ints could add up to.
+pub spec fn is_within(sum: Int, terms: Int) -> Bool {
+  -Int.max_value() * terms <= sum <= Int.max_value() * terms
+}
+
 pub fn Layer.new() -> Layer {
   claim result.counts.is_empty() and result.total == 0
 
@@ -88,6 +93,7 @@ pub fn Layer.change_count(edit self, kind: Kind, change: Int) {
   proved require fits(kind, @count(kind) + change)
   claim @has_gained(old self, kind.source, kind.amount, change)
 
+  proof total_is_within(@counts)
   count = @count(kind) + change
   if count == 0 { @counts.swap_remove(kind) } else { @counts.set(kind, count) }
 
@@ -163,4 +169,12 @@ pub spec fn Layer.is_sum(self, a: Layer, b: Layer, sign: Int) -> Bool {
     and every amount: Int {
       count_at(@counts, amount) == count_at(a.counts, amount) + sign * count_at(b.counts, amount)
     }
+}
+
+proof fn total_is_within(counts: Map<Kind, Int>) {
+  require every kind, count in counts { fits(kind, count) }
+  claim is_within(total_of(counts), counts.size)
+
+  most = Int.max_value()
+  sum_bounds(counts.entry_list(), entry => entry.key.amount * entry.value, -most, most)
 }

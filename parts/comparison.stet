@@ -48,6 +48,9 @@ pub fn Score.compare(self, other: Score) -> Comparison fails ScoreError {
 
 fn differing_shares(measure: Measure, left: Layer, right: Layer) -> List<Share> {
   claim are_differing_shares(result, measure, left, right)
+  claim every share in result {
+    is_within(share.left - share.right, left.counts.size + right.counts.size)
+  }
 
   on_left = measure.by_source(left)
   on_right = measure.by_source(right)
@@ -73,12 +76,14 @@ fn differing_shares(measure: Measure, left: Layer, right: Layer) -> List<Share> 
 
 fn Measure.by_source(self, layer: Layer) -> Map<Text, i128> {
   claim every source: Text { (result.get(source) else 0) == share_of(layer, self, source) }
+  claim every source: Text { is_within(result.get(source) else 0, layer.counts.size) }
 
   var parts = Map<Text, i128>()
   for kind, count in layer.counts {
     spec done = layer.counts.entry_list()[..layer.counts.size - _rest.size()]
 
     invariant every source: Text { (parts.get(source) else 0) == share_in(done, self, source) }
+    invariant every source: Text { is_within(parts.get(source) else 0, done.size) }
 
     match self {
       :total => parts.get_or_insert(kind.source, 0) += i128(kind.amount) * count

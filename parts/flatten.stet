@@ -32,6 +32,7 @@ pub type Flattener {
 // For a tool that holds numbers as 64-bit floats, pass a limit of 1 << 53.
 pub fn Flattener.new(levels: Levels, limit: Limit = Int.max_value()) -> Flattener
     fails FlattenError {
+  claim never panics
   claim succeeds == can_flatten(levels.ranked, limit)
   claim if succeeds { result.levels == levels and result.limit == limit }
 
@@ -39,6 +40,7 @@ pub fn Flattener.new(levels: Levels, limit: Limit = Int.max_value()) -> Flattene
   for rank, level in reverse levels.ranked {
     invariant least == least_from(levels.ranked, rank)
       and greatest == greatest_from(levels.ranked, rank)
+    invariant -limit <= least <= greatest <= limit
     invariant every done in rank..weights.size {
       fits_from(levels.ranked, done, limit) and weights[done] == weight_at(levels.ranked, done)
     }
@@ -58,6 +60,7 @@ pub fn Flattener.new(levels: Levels, limit: Limit = Int.max_value()) -> Flattene
 
 // The better score gets the smaller number, and scores that tie get the same one.
 pub fn Flattener.flatten(self, score: Score) -> Int fails FlattenError {
+  claim never panics
   claim succeeds == (score.levels == @levels and score.is_in_bounds())
   claim if succeeds {
     result == flat_from(score, 0) and -@limit <= result <= @limit
@@ -76,6 +79,11 @@ pub fn Flattener.flatten(self, score: Score) -> Int fails FlattenError {
 
     total = score.layers[rank].total
     if not level.allows(total) { fail :out_of_bounds(level.name) }
+
+    prove fits_from(@levels.ranked, rank, @limit)
+    prove least_from(@levels.ranked, rank)
+      <= @weights[rank] * total + flat
+      <= greatest_from(@levels.ranked, rank)
     flat = Int(@weights[rank] * total + flat)
   }
 
