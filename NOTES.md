@@ -12,3 +12,12 @@
 4. A comparison names the level that really decided it, and the sources that account for the whole difference there.
 5. Flattened scores compare just as the scores do. If they can't, flattening is refused, and never overflows.
 6. A change that's refused leaves my score as it was.
+
+## Other rules
+- Levels are refused if two have the same name, or if one's min is above its max. With no levels at all, every score ties.
+- Names of levels and sources are compared exactly, so "Ann" and "ann" are two sources.
+- Two declarations are the same levels if their names, order, rules and bounds all match.
+- A negative amount is refused, and an amount of zero isn't recorded.
+- Penalties aren't merged, even on a summed level. Subtracting a source's 7 from its 3 and 4 gives a total of zero, but leaves two penalties and a credit.
+- A source whose share is the same in both scores isn't named in a comparison. On a worst-first level, only penalties of the deciding amount count as shares.
+- The flattening limit applies on both sides of zero, so `Int.min_value()` is never a flattened score. It also applies to the sum from each level down, which only matters if some level's bounds leave out zero.

@@ -60,6 +60,12 @@ pub fn Score.penalize(edit self, level: Str, source: Str, amount: Int, count: In
 
 // The sum of a level's penalties, whichever way that level is judged.
 pub fn Score.total(self, level: Str) -> i128 fails ScoreError {
+  claim if @levels.rank_of(level) is some(at) {
+    succeeds and result == total_of(@layers[at].counts)
+  } else {
+    fails
+  }
+
   rank = @levels.rank_of(level) else fail :unknown_level(level)
   @layers[rank].total
 }
