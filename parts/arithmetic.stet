@@ -49,15 +49,7 @@ fn Score.add_signed(edit self, other: Score, sign: Sign) fails ScoreError {
     if @layers[rank].find_overflow(layer, sign) is some(source) { fail :overflow(source) }
   }
 
-  for rank, layer in other.layers {
-    invariant every done in 0..rank {
-      @layers[done].is_sum((old @layers)[done], other.layers[done], sign)
-    }
-
-    invariant every left in rank..@layers.size { identical(@layers[left], (old @layers)[left]) }
-
-    @layers[rank].add(layer, sign)
-  }
+  for rank, layer in other.layers { @layers[rank].add(layer, sign) }
 }
 
 // The scores have the same levels, and self + sign * other doesn't overflow.

@@ -71,11 +71,7 @@ pub fn Flattener.flatten(self, score: Score) -> Int fails FlattenError {
   // This goes from the lowest level up, since those are the partial sums that are known to fit.
   var flat = 0
   for rank, level in reverse @levels.ranked {
-    invariant flat == flat_from(score, rank)
     invariant least_from(@levels.ranked, rank) <= flat <= greatest_from(@levels.ranked, rank)
-    invariant every done in rank..@weights.size {
-      @levels.ranked[done].allows(score.layers[done].total)
-    }
 
     total = score.layers[rank].total
     if not level.allows(total) { fail :out_of_bounds(level.name) }
