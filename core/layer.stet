@@ -91,9 +91,10 @@ pub fn Layer.has_room(self, kind: Kind, change: Int) -> Bool {
 
 pub fn Layer.change_count(edit self, kind: Kind, change: Int) {
   proved require fits(kind, @count(kind) + change)
+  claim never panics
   claim @has_gained(old self, kind.source, kind.amount, change)
 
-  proof total_is_within(@counts)
+  proof sums_are_within(@counts, kind.amount)
   count = @count(kind) + change
   if count == 0 { @counts.swap_remove(kind) } else { @counts.set(kind, count) }
 
@@ -171,10 +172,17 @@ pub spec fn Layer.is_sum(self, a: Layer, b: Layer, sign: Int) -> Bool {
     }
 }
 
-proof fn total_is_within(counts: Map<Kind, Int>) {
+proof fn sums_are_within(counts: Map<Kind, Int>, amount: Int) {
   require every kind, count in counts { fits(kind, count) }
   claim is_within(total_of(counts), counts.size)
+  claim is_within(count_at(counts, amount), counts.size)
 
   most = Int.max_value()
   sum_bounds(counts.entry_list(), entry => entry.key.amount * entry.value, -most, most)
+  sum_bounds(
+    counts.entry_list(),
+    entry => if entry.key.amount == amount { entry.value } else { 0 },
+    -most,
+    most,
+  )
 }

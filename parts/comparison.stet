@@ -75,6 +75,7 @@ fn differing_shares(measure: Measure, left: Layer, right: Layer) -> List<Share> 
 }
 
 fn Measure.by_source(self, layer: Layer) -> Map<Text, i128> {
+  claim never panics
   claim every source: Text { (result.get(source) else 0) == share_of(layer, self, source) }
   claim every source: Text { is_within(result.get(source) else 0, layer.counts.size) }
 
