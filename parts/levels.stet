@@ -34,15 +34,17 @@ pub LevelsError is Shown {
 
 // Levels in order of rank, with the most important first. Copies share one list.
 pub type Levels { pub readonly ranked: Frozen<List<Level>> }
-  claim every lower in 0..@ranked.size {
-    every higher in 0..lower { @ranked[higher].name != @ranked[lower].name }
-  }
-  claim every level in @ranked { not level.has_empty_bounds() }
+  claim are_valid_levels(@ranked)
 
 pub Levels is Equal
 
 pub fn Levels.new(take ranked: List<Level>) -> Levels fails LevelsError {
+  claim succeeds == are_valid_levels(old ranked)
   claim if succeeds { result.ranked.value == old ranked }
+  claim if fails :repeated_name(name) { (old ranked).count(level => level.name == name) > 1 }
+  claim if fails :empty_bounds(name) {
+    any level in old ranked { level.name == name and not allows_some_total(level) }
+  }
 
   for rank, level in ranked {
     if ranked[..rank].any(higher => higher.name == level.name) { fail :repeated_name(level.name) }
@@ -62,4 +64,12 @@ pub fn Levels.rank_of(self, name: Str) -> Size? {
 
 fn Level.has_empty_bounds(self) -> Bool {
   @rule is :summed(some(bounds)) and bounds.min > bounds.max
+}
+
+spec fn are_valid_levels(ranked: [Level]) -> Bool {
+  ranked.all_distinct(level => level.name) and every level in ranked { allows_some_total(level) }
+}
+
+spec fn allows_some_total(level: Level) -> Bool {
+  if level.rule is :summed(some(bounds)) { bounds.min <= bounds.max } else { true }
 }

@@ -20,3 +20,9 @@ test "bounds have to allow some total" {
   expect Levels([Level.bounded("a", max: 2, min: 3)]) fails :empty_bounds("a")
   expect Levels([Level.bounded("a", max: 2, min: 2)]).ranked.size == 1
 }
+
+test "names that differ at all are different levels" {
+  names: List<Text> = ["a", "A", "a ", "aa", ""]
+  levels = Levels(names.map(name => Level.summed(name)))
+  for rank, name in names { expect levels.rank_of(name) == rank }
+}
