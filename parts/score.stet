@@ -72,21 +72,70 @@ pub fn Score.total(self, level: Str) -> i128 fails ScoreError {
 
 // All the penalties, in order of level, then with the largest amount first, and then by source.
 pub fn Score.penalties(self) -> List<Penalty> {
+  // None is left out, none is made up, and the order is strict, so none is listed twice.
+  claim every rank, layer in @layers { lists_all(result, @levels.ranked[rank].name, layer) }
+  claim every penalty in result { @holds(penalty) }
+  claim are_in_listing_order(result, @levels)
+
   var all = List<Penalty>()
   for rank, layer in @layers {
-    level = @levels.ranked[rank].name
-    var penalties = layer.counts.map((kind, count) => {
-      Penalty { level, source: kind.source, amount: kind.amount, count }
-    })
+    invariant every done in 0..rank { lists_all(all, @levels.ranked[done].name, @layers[done]) }
+    invariant every penalty in all { @holds(penalty) }
+    invariant every penalty in all { @levels.rank_of(penalty.level) is some(done) and done < rank }
+    invariant are_in_listing_order(all, @levels)
 
-    penalties.sort_by(penalty => (-penalty.amount, penalty.source[..]))
-    all.append(penalties)
+    prove @levels.rank_of(@levels.ranked[rank].name) == rank
+    all.append(penalties_on(@levels.ranked[rank].name, layer))
   }
 
   all
 }
 
+fn penalties_on(level: Str, layer: Layer) -> List<Penalty> {
+  claim lists_all(result, level, layer)
+  claim every penalty in result { penalty.level == level and penalty.is_in(layer) }
+  claim every later in 0..result.size {
+    every earlier in 0..later { result[earlier].comes_before(result[later]) }
+  }
+
+  var penalties = layer.counts.map((kind, count) => {
+    Penalty { level, source: kind.source, amount: kind.amount, count }
+  })
+
+  penalties.sort_by(penalty => (-penalty.amount, penalty.source[..]))
+  penalties
+}
+
 // The score has no penalties or credits at this rank or above it.
 pub spec fn Score.is_only_below(self, rank: Int) -> Bool {
   every at, layer in @layers { at > rank or layer.counts.is_empty() }
+}
+
+spec fn lists_all(penalties: [Penalty], level: Str, layer: Layer) -> Bool {
+  every kind, count in layer.counts {
+    penalties.has(Penalty { level, source: kind.source, amount: kind.amount, count })
+  }
+}
+
+spec fn Score.holds(self, penalty: Penalty) -> Bool {
+  @levels.rank_of(penalty.level) is some(rank) and penalty.is_in(@layers[rank])
+}
+
+spec fn Penalty.is_in(self, layer: Layer) -> Bool {
+  @amount > 0 and layer.counts.get(Kind { source: @source, amount: @amount }) == @count
+}
+
+spec fn are_in_listing_order(penalties: [Penalty], levels: Levels) -> Bool {
+  every later in 0..penalties.size {
+    every earlier in 0..later {
+      levels.rank_of(penalties[earlier].level) is some(a)
+        and levels.rank_of(penalties[later].level) is some(b)
+        and (a < b or a == b and penalties[earlier].comes_before(penalties[later]))
+    }
+  }
+}
+
+// The order within one level.
+spec fn Penalty.comes_before(self, other: Penalty) -> Bool {
+  @amount > other.amount or @amount == other.amount and @source < other.source
 }

@@ -19,6 +19,31 @@ test "a score lists its penalties by level, then amount, then source" {
   expect score.total("rules") == 0 and score.total("overtime") == 14 and score.total("wishes") == 4
 }
 
+test "the largest amounts, counts and credits are listed too" {
+  most = Int.max_value()
+  listed: List<Penalty> = [
+    Penalty { level: "rules", source: "Ann", amount: most, count: -1 },
+    Penalty { level: "rules", source: "Bob", amount: most, count: 1 },
+    Penalty { level: "rules", source: "Ann", amount: 100, count: 1000 },
+    Penalty { level: "overtime", source: "Ann", amount: 1, count: most },
+    Penalty { level: "wishes", source: "Ann", amount: 1, count: -most },
+  ]
+
+  var score = rota([])
+  for each in reverse listed {
+    score.penalize(each.level, each.source, each.amount, each.count)
+  }
+
+  expect score.penalties() == listed
+}
+
+test "names that differ at all are different sources" {
+  names: List<Text> = ["", "Ann", "Ann ", "Zoe", "ann", "Änn"]
+  var score = rota([])
+  for name in reverse names { score.penalize("rules", name, 1) }
+  expect score.penalties().map(penalty => penalty.source) == names
+}
+
 test "scores are equal in any order, but not with other sources" {
   score = rota([("rules", "Ann", 1), ("rules", "Bob", 2)])
   expect score == rota([("rules", "Bob", 2), ("rules", "Ann", 1)])
