@@ -8,4 +8,4 @@ must only panic explicitly
 import ./core/layer { Kind, Layer, Sign, count_at, is_within, total_of }
 
 part parts/levels, parts/score, parts/arithmetic, parts/order, parts/comparison, parts/flatten
-part proofs/flatten
+part proofs/comparison, proofs/flatten

@@ -37,6 +37,13 @@ pub fn Score.compare(self, other: Score) -> Comparison fails ScoreError {
     }
   }
 
+  // The sources account for the whole difference, and the most to blame comes first.
+  claim if succeeds and result is :better(reason) | :worse(reason) {
+    gap_of(reason.sources) == reason.left - reason.right
+  }
+
+  claim if succeeds and result is :better(reason) | :worse(reason) { reason.is_in_order_of_blame() }
+
   Difference { rank, measure, left, right } = @first_difference(other) else return :tie
   var sources = differing_shares(measure, @layers[rank], other.layers[rank])
   toward_loser = if left < right { 1 } else { -1 }
@@ -48,6 +55,7 @@ pub fn Score.compare(self, other: Score) -> Comparison fails ScoreError {
 
 fn differing_shares(measure: Measure, left: Layer, right: Layer) -> List<Share> {
   claim are_differing_shares(result, measure, left, right)
+  claim gap_of(result) == measured(left, measure) - measured(right, measure)
   claim every share in result {
     is_within(share.left - share.right, left.counts.size + right.counts.size)
   }
@@ -63,6 +71,14 @@ fn differing_shares(measure: Measure, left: Layer, right: Layer) -> List<Share> 
       }
     }
 
+    invariant every share in shares { sources[..at].has(share.source) }
+    invariant shares.all_distinct(share => share.source)
+    invariant gap_of(shares)
+      == shares_in(left.counts.entry_list(), measure, sources[..at])
+        - shares_in(right.counts.entry_list(), measure, sources[..at])
+
+    // The sources come from a Set, so this one hasn't been named yet.
+    prove not sources[..at].has(source)
     share = Share { source, left: on_left.get(source) else 0, right: on_right.get(source) else 0 }
     if share.left != share.right { shares.push(share) }
   }
@@ -71,6 +87,8 @@ fn differing_shares(measure: Measure, left: Layer, right: Layer) -> List<Share> 
     if on_left.has(source) or on_right.has(source) { sources.has(source) }
   }
 
+  proof shares_add_up(left, measure, sources)
+  proof shares_add_up(right, measure, sources)
   shares
 }
 
@@ -78,6 +96,9 @@ fn Measure.by_source(self, layer: Layer) -> Map<Text, i128> {
   claim never panics
   claim every source: Text { (result.get(source) else 0) == share_of(layer, self, source) }
   claim every source: Text { is_within(result.get(source) else 0, layer.counts.size) }
+  claim every kind, _ in layer.counts {
+    weight_of(kind.amount, self) == 0 or result.has(kind.source)
+  }
 
   var parts = Map<Text, i128>()
   for kind, count in layer.counts {
@@ -127,18 +148,36 @@ spec fn Reason.describes(self, left: Score, right: Score, rank: Int) -> Bool {
     and are_differing_shares(@sources, @measure, left.layers[rank], right.layers[rank])
 }
 
-// Each share is right, and they name just the sources whose shares differ.
+// Each share is right, and they name just the sources whose shares differ, once each.
 spec fn are_differing_shares(shares: [Share], measure: Measure, left: Layer, right: Layer) -> Bool {
   (every share in shares {
     share.left == share_of(left, measure, share.source)
       and share.right == share_of(right, measure, share.source)
       and share.left != share.right
   })
+    and shares.all_distinct(share => share.source)
     and every source: Text {
       if share_of(left, measure, source) != share_of(right, measure, source) {
         any share in shares { share.source == source }
       }
     }
+}
+
+spec fn gap_of(shares: [Share]) -> Int { shares.sum(share => share.left - share.right) }
+
+spec fn Reason.is_in_order_of_blame(self) -> Bool {
+  every later in 0..@sources.size {
+    every earlier in 0..later { @names_first(@sources[earlier], @sources[later]) }
+  }
+}
+
+spec fn Reason.names_first(self, a: Share, b: Share) -> Bool {
+  @blame(a) > @blame(b) or @blame(a) == @blame(b) and a.source < b.source
+}
+
+// How much more a source has in the losing score than in the winning one.
+spec fn Reason.blame(self, share: Share) -> Int {
+  if @left > @right { share.left - share.right } else { share.right - share.left }
 }
 
 spec fn share_of(layer: Layer, measure: Measure, source: Str) -> Int {
