@@ -3,7 +3,7 @@
 pub module
 
 // An overflow has to be refused, and never left to a guard.
-must only panic explicitly
+must not panic
 
 import ./core/layer { Kind, Layer, Sign, count_at, is_within, total_of }
 
