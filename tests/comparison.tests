@@ -1,5 +1,5 @@
 import layered { Level, Levels, Reason, Score, Share }
-import ./helpers { Entry, LevelName, rota, score_of }
+import ./helpers { Entry, LevelName, penalties_of, rota, rota_levels, score_of }
 import ./model
 
 test "a summed level names the sources that differ, with the most to blame first" {
@@ -72,16 +72,11 @@ test "the model agrees on the level, and the sources account for the whole gap" 
   left = a.filter(entry => Int(entry.level) >= highest)
   right = b.filter(entry => Int(entry.level) >= highest)
   comparison = score_of(left).compare(score_of(right))
-  outcome = model.judge(left, right)
-  match comparison {
-    :tie => expect outcome is none
-    :better(reason) | :worse(reason) => {
-      expect outcome?.level.name == reason.level
-        and outcome?.left_wins == (comparison is :better(_))
-      gaps = reason.sources.map(share => Int(share.left - share.right))
-      expect gaps.sum() == reason.left - reason.right
-      expect Set.of(reason.sources.map(share => share.source)).size == gaps.size
-      expect (if comparison is :better(_) { gaps } else { gaps.reversed() }).is_sorted()
-    }
+  expect comparison == model.compare(rota_levels().ranked, penalties_of(left), penalties_of(right))
+  if comparison is :better(reason) | :worse(reason) {
+    gaps = reason.sources.map(share => Int(share.left - share.right))
+    expect gaps.sum() == reason.left - reason.right
+    expect Set.of(reason.sources.map(share => share.source)).size == gaps.size
+    expect (if comparison is :better(_) { gaps } else { gaps.reversed() }).is_sorted()
   }
 }

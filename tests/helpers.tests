@@ -1,4 +1,4 @@
-import layered { Level, Levels, Score }
+import layered { Level, Levels, Penalty, Score }
 
 pub fn rota_levels() -> Levels {
   Levels([Level.summed("rules"), Level.worst_first("overtime"), Level.summed("wishes")])
@@ -17,11 +17,19 @@ pub type Person = ann | bob | cat
 pub type SmallAmount = Int where 0 <= it <= 4
 pub data Entry { level: LevelName, person: Person, amount: SmallAmount, is_credit: Bool }
 
+pub fn penalties_of(entries: [Entry]) -> List<Penalty> {
+  entries.map(entry => Penalty {
+    level: entry.level.name,
+    source: entry.person.name,
+    amount: entry.amount,
+    count: if entry.is_credit { -1 } else { 1 },
+  })
+}
+
 pub fn score_of(entries: [Entry]) -> Score {
   var score = rota([])
-  for entry in entries {
-    count = if entry.is_credit { -1 } else { 1 }
-    score.penalize(entry.level.name, entry.person.name, entry.amount, count)
+  for each in penalties_of(entries) {
+    score.penalize(each.level, each.source, each.amount, each.count)
   }
 
   score

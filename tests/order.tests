@@ -1,5 +1,5 @@
 import layered { Level, Levels, Score }
-import ./helpers { Entry, LevelName, rota, score_of }
+import ./helpers { Entry, LevelName, SmallAmount, penalties_of, rota, rota_levels, score_of }
 import ./model
 
 fn overtime(hours: [Int]) -> Score { rota(hours.map(amount => ("overtime", "Ann", amount))) }
@@ -23,6 +23,15 @@ test "a worst-first level goes by its worst penalty, and then its next worst" {
   expect wins(overtime([5]), overtime([5, 1]))
 }
 
+test "a worst-first level compares as its sorted amounts do" (
+  a: List<SmallAmount>,
+  b: List<SmallAmount>,
+) {
+  worst_a = a.filter(amount => amount > 0).sorted().reversed()
+  worst_b = b.filter(amount => amount > 0).sorted().reversed()
+  expect overtime(a).is_better_than(overtime(b)) == (worst_a < worst_b)
+}
+
 test "who has a penalty doesn't matter, so a tie goes to the next level" {
   a = rota([("rules", "Ann", 1), ("rules", "Bob", 1), ("overtime", "Ann", 3)])
   b = rota([("rules", "Cat", 2), ("overtime", "Cat", 3)])
@@ -39,6 +48,6 @@ test "the order agrees with a plain model" (a: List<Entry>, b: List<Entry>) {
   highest = Int(each(LevelName.all))
   left = a.filter(entry => Int(entry.level) >= highest)
   right = b.filter(entry => Int(entry.level) >= highest)
-  expect score_of(left).is_better_than(score_of(right))
-    == (model.judge(left, right)?.left_wins == true)
+  expected = model.compare(rota_levels().ranked, penalties_of(left), penalties_of(right))
+  expect score_of(left).is_better_than(score_of(right)) == (expected is :better(_))
 }
