@@ -8,4 +8,4 @@ must not panic
 import ./core/layer { Kind, Layer, Sign, count_at, is_within, total_of }
 
 part parts/levels, parts/score, parts/arithmetic, parts/order, parts/comparison, parts/flatten
-part proofs/comparison, proofs/flatten
+part proofs/order, proofs/comparison, proofs/flatten
