@@ -46,6 +46,11 @@ pub proof fn the_order_has_no_circles(a: Score, b: Score, c: Score) {
   require a.levels == b.levels, b.levels == c.levels
   claim not a.is_better_than(a)
   claim if a.is_better_than(b) and b.is_better_than(c) { a.is_better_than(c) }
+
+  // Nor can one that also moves between scores that tie.
+  claim if a.compare(b) is :tie {
+    a.is_better_than(c) == b.is_better_than(c) and c.is_better_than(a) == c.is_better_than(b)
+  }
 }
 
 // Adding the same score to two others doesn't change which is better. So a move can be judged by
