@@ -80,3 +80,30 @@ test "a smaller limit holds on both sides of zero" {
   expect Flattener(levels, limit: 999).weights == [100, 1]
   expect Flattener(levels, limit: 998) fails :overflow("0")
 }
+
+test "a weight may reach the limit, but not pass it" {
+  levels = bounded([(0, 0), (0, 0), (0, 99)])
+  expect Flattener(levels, limit: 100).weights == [100, 100, 1]
+  expect Flattener(levels, limit: 99) fails :overflow("1")
+}
+
+test "the limit holds for the sum from each level down, and not just for the whole" {
+  // The top level brings every flattened score back to 0 or 1.
+  levels = bounded([(-50, -50), (100, 101)])
+  expect Flattener(levels, limit: 101).flatten(with_totals(levels, [-50, 101])) == 1
+  expect Flattener(levels, limit: 100) fails :overflow("1")
+}
+
+// Three levels this wide can flatten to about 2^62, so they always fit.
+type Edge = Int where -(1 << 20) <= it <= 1 << 20
+
+test "one more on a level outweighs the whole range of those below" (edges: [(Edge, Edge); 3]) {
+  ranges = edges.map(((a, b)) => (min(a, b), max(a, b) + 1))
+  levels = bounded(ranges)
+  deciding = each(0..ranges.size)
+  better = List.filled_by(3, rank => if rank > deciding { ranges[rank].1 } else { ranges[rank].0 })
+  worse = List.filled_by(3, rank => ranges[rank].0 + if rank == deciding { 1 } else { 0 })
+  flattener = Flattener(levels)
+  expect flattener.flatten(with_totals(levels, better)) + 1
+    == flattener.flatten(with_totals(levels, worse))
+}
