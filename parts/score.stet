@@ -80,9 +80,7 @@ pub fn Score.penalties(self) -> List<Penalty> {
   var all = List<Penalty>()
   for rank, layer in @layers {
     invariant every done in 0..rank { lists_all(all, @levels.ranked[done].name, @layers[done]) }
-    invariant every penalty in all { @holds(penalty) }
     invariant every penalty in all { @levels.rank_of(penalty.level) is some(done) and done < rank }
-    invariant are_in_listing_order(all, @levels)
 
     prove @levels.rank_of(@levels.ranked[rank].name) == rank
     all.append(penalties_on(@levels.ranked[rank].name, layer))

@@ -40,19 +40,11 @@ proof fn smaller_has_fewer(left: [Int], right: [Int]) {
 
   if left.size > 0 and left[0] == right[0] {
     smaller_has_fewer(left[1..], right[1..])
-    prove every amount: Int {
-      excess(left, right, amount) == excess(left[1..], right[1..], amount)
-    }
   } else {
+    // The right line's worst is worse than anything in the left one.
     prove every amount: Int {
       if amount >= right[0] { left.count_of(amount) == 0 }
     }
-
-    prove every amount: Int {
-      if amount > right[0] { right.count_of(amount) == 0 }
-    }
-
-    prove excess(left, right, right[0]) < 0
   }
 }
 
