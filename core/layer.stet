@@ -47,7 +47,12 @@ pub fn Layer.new() -> Layer {
   Layer {}
 }
 
-pub fn Layer.count(self, kind: Kind) -> Int { @counts.get(kind) else 0 }
+pub fn Layer.count(self, kind: Kind) -> Int {
+  // The claims on adding and subtracting are stated with this, so it needs one of its own.
+  claim if @counts.has(kind) { result == @counts[kind] } else { result == 0 }
+
+  @counts.get(kind) else 0
+}
 
 // The number of penalties of one amount, from all sources.
 pub fn Layer.count_of_amount(self, amount: Int) -> i128 {
