@@ -44,7 +44,7 @@ demo/main.stet is a small planner that improves a rota one move at a time.
 | `Levels(list)`, `Score(levels)` | Ranks the levels, and makes a score with no penalties. |
 | `penalize(level, source, amount, count = 1)` | Adds a penalty. A negative count takes penalties away. |
 | `add(other)`, `subtract(other)` | Changes a score in place. `plus` and `minus` return a new one. |
-| `total(level)`, `penalties()` | Gives a level's exact total as an i128, or lists every penalty with its source. |
+| `total(level)`, `penalties()` | Gives a level's exact total as an i128, or lists every penalty with its source, by level, then largest amount, then source. |
 | `is_better_than(other)` | Says whether this score wins. |
 | `compare(other)` | Returns `:better(reason)`, `:tie` or `:worse(reason)`. The reason has the deciding `level`, what was measured there, and the `sources` whose shares of that differ, with the most to blame first. |
 | `Flattener(levels, limit = Int.max_value())` | Works out the levels' `weights`. It fails if a level isn't a bounded sum, or if a weight or a flattened score could be further from zero than the limit. Pass `1 << 53` for a tool that uses floats. |
@@ -57,11 +57,22 @@ Scores only mix if their levels are equal. `==` compares sources too, so two sco
 `penalize`, `add` and `subtract` take time for what changes, and not for what's already in the score. `is_better_than` takes a step for each summed level, and for each distinct amount on a worst-first one. `compare` also reads all of the deciding level's penalties.
 
 ## What's proved
-- The better score is the one that wins at the first level where the two don't tie. A summed level goes by its total, and a worst-first one by who has fewer of the largest amount whose counts differ.
+- Levels are accepted, in the order given, unless two share a name or one's min is above its max. A refusal names a level that has that fault.
+- The better score is the one that wins at the first level where the two don't tie. A summed level goes by its total. A worst-first one goes by the first pair that differs when each side's penalties are lined up with the worst first.
 - A score that gets one more penalty is worse for it, whatever is then gained at lower levels.
-- The order never goes in a circle, and adding the same score to two others doesn't change which is better.
+- The order never goes in a circle, even through ties, and adding the same score to two others doesn't change which is better.
 - A score that could be added can be subtracted again, which restores the original exactly, and the same holds the other way round. Adding and subtracting are refused only for different levels or an overflow, and a refused change leaves the score as it was.
-- A comparison names the deciding level, and just the sources whose shares differ there, with the right numbers.
-- A flattener flattens every score within its bounds, stays within its limit, and preserves every win and every tie. No sum in the package overflows.
+- `penalties` lists every penalty and credit in the score once, with its level, source, amount and count, in the order above, and lists nothing else. `total` is the exact sum of a level's penalties.
+- A comparison names the deciding level, and just the sources whose shares differ there, once each, with the right numbers and the most to blame first. Their differences add up to the whole difference in what was measured.
+- A flattener flattens every score within its bounds, stays within its limit, and preserves every win and every tie. Making one is refused only if a level isn't a bounded sum, or if a weight or the sum from some level down could pass the limit.
+- Nothing in the package overflows or panics, as long as memory lasts. A flattener's `limit` has to be above zero, and passing one that isn't panics at your call.
 
-These are only tested: the list that `penalties` returns, that a reason has its sources in order and each only once, the printed texts, which error a refusal gives, and that valid levels are accepted. So is the match between counting amounts and lining up the penalties worst first, by comparing the package with a plain model.
+The proofs rely on Stet's own lists, maps and sorting working as its library says. They start from the `Level` records, and stop at the values that the calls return, before anything is printed.
+
+## What's only tested
+- The printed text of each comparison and each error.
+- Which error a score or a flattener gives when it refuses, and the level or source that the error names.
+- That `Level.summed`, `Level.bounded` and `Level.worst_first` make the levels that they say.
+- The demo, and the example above, which test/new-user.sh runs in a new project.
+
+The tests also compare the package with a plain model, in case the code and a claim share a mistake. That covers penalizing, adding, subtracting, listing and comparing, on up to five levels of any kinds, with amounts and counts up to `Int.max_value()`.
