@@ -38,6 +38,15 @@ pub fn no_gain_makes_up_for_a_higher_loss(
   var score = copy original
   score.penalize(level, source, amount)
   score.subtract(gain)
+
+  // The levels above still tie, so the one that got the penalty decides.
+  prove if original.levels.rank_of(level) is some(rank) and gain.is_only_below(rank) {
+    original.ties_above(score, rank)
+      and original.wins_at(score, rank)
+      and not score.ties_at(original, rank)
+      and every higher in 0..=rank { not score.wins_at(original, higher) }
+  }
+
   original.is_better_than(score) and not score.is_better_than(original)
 }
 
