@@ -79,6 +79,7 @@ pub fn Score.penalties(self) -> List<Penalty> {
 
   var all = List<Penalty>()
   for rank, layer in @layers {
+    // The list has all of the levels above, and nothing from this one or below.
     invariant every done in 0..rank { lists_all(all, @levels.ranked[done].name, @layers[done]) }
     invariant every penalty in all { @levels.rank_of(penalty.level) is some(done) and done < rank }
 
