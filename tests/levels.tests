@@ -26,3 +26,9 @@ test "names that differ at all are different levels" {
   levels = Levels(names.map(name => Level.summed(name)))
   for rank, name in names { expect levels.rank_of(name) == rank }
 }
+
+// A rota that goes by strict seniority has a level for each person.
+test "a great many levels can be declared" {
+  levels = Levels(List.filled_by(300_000, rank => Level.summed("nurse {rank}")))
+  expect levels.rank_of("nurse 299999") == 299_999
+}
