@@ -54,10 +54,10 @@ Subtracting a penalty that isn't there leaves a *credit*, which is that penalty 
 
 Scores only mix if their levels are equal. `==` compares sources too, so two scores can tie without being equal. Penalties with the same level, source and amount have to add up to at most `Int.max_value()`, as do credits, and a change that would pass that fails.
 
-`penalize`, `add` and `subtract` take time for what changes, and not for what's already in the score. `is_better_than` takes a step for each summed level, and for each distinct amount on a worst-first one. `compare` also reads all of the deciding level's penalties.
+`penalize`, `add` and `subtract` take time for what changes, and not for what's already in the score, though the last two also take a step for each level. `is_better_than` takes a step for each summed level, and for each distinct amount on a worst-first one. `compare` also reads all of the deciding level's penalties. A score keeps the room that it needed at its largest, and copying it, as `plus` and `minus` may, takes time for that room.
 
 ## What's proved
-- Levels are accepted, in the order given, unless two share a name or one's min is above its max. A refusal names a level that has that fault.
+- Levels are accepted, in the order given, unless two share a name or one's min is above its max. A refusal names a level that has that fault. Levels that were declared alike are equal.
 - The better score is the one that wins at the first level where the two don't tie. A summed level goes by its total. A worst-first one goes by the first pair that differs when each side's penalties are lined up with the worst first.
 - A score that gets one more penalty is worse for it, whatever is then gained at lower levels.
 - The order never goes in a circle, even through ties, and adding the same score to two others doesn't change which is better.
@@ -73,6 +73,7 @@ The proofs rely on Stet's own lists, maps and sorting working as its library say
 - The printed text of each comparison and each error.
 - Which error a score or a flattener gives when it refuses, and the level or source that the error names.
 - That `Level.summed`, `Level.bounded` and `Level.worst_first` make the levels that they say.
+- That each call copes with 200,000 levels, sources or amounts.
 - The demo, and the example above, which test/new-user.sh runs in a new project.
 
 The tests also compare the package with a plain model, in case the code and a claim share a mistake. That covers penalizing, adding, subtracting, listing and comparing, on up to five levels of any kinds, with amounts and counts up to `Int.max_value()`.

@@ -1,7 +1,12 @@
 // The laws that take several calls to state. This file is only here for its proofs, and the
 // package's users can't import it.
 
-import ./layered { Score }
+import ./layered { Levels, Score }
+
+// Levels that were declared alike are equal, so their scores mix.
+pub proof fn levels_are_equal_if_declared_alike(a: Levels, b: Levels) {
+  claim (a == b) == (a.ranked == b.ranked)
+}
 
 // Whatever could be added can be subtracted again, which restores the original exactly.
 pub fn subtracting_undoes_adding(original: Score, other: Score) -> Bool {

@@ -32,9 +32,12 @@ pub LevelsError is Shown {
   }
 }
 
-// Levels in order of rank, with the most important first. Copies share one list.
-pub type Levels { pub readonly ranked: Frozen<List<Level>> }
+// Levels in order of rank, with the most important first. Copies share their memory.
+pub type Levels { pub readonly ranked: Frozen<List<Level>>, ranks: Frozen<Map<Text, Size>> }
   claim are_valid_levels(@ranked)
+  // The map finds a level without a search. It has each level's rank, and nothing else.
+  claim every rank, level in @ranked { @ranks.get(level.name) == rank }
+  claim every name, rank in @ranks { rank < @ranked.size and @ranked[rank].name == name }
 
 pub Levels is Equal
 
@@ -46,12 +49,17 @@ pub fn Levels.new(take ranked: List<Level>) -> Levels fails LevelsError {
     any level in old ranked { level.name == name and not allows_some_total(level) }
   }
 
+  var ranks = Map<Text, Size>()
   for rank, level in ranked {
-    if ranked[..rank].any(higher => higher.name == level.name) { fail :repeated_name(level.name) }
+    invariant every higher in 0..rank { ranks.get(ranked[higher].name) == higher }
+    invariant every name, higher in ranks { higher < rank and ranked[higher].name == name }
+
+    if ranks.has(level.name) { fail :repeated_name(level.name) }
     if level.has_empty_bounds() { fail :empty_bounds(level.name) }
+    ranks[level.name] = rank
   }
 
-  Levels { ranked: Frozen.of(ranked) }
+  Levels { ranked: Frozen.of(ranked), ranks: Frozen.of(ranks) }
 }
 
 // A level's position, where 0 is the most important.
@@ -59,7 +67,7 @@ pub fn Levels.rank_of(self, name: Str) -> Size? {
   claim if result is some(rank) { rank < @ranked.size and @ranked[rank].name == name }
   claim (result is none) == every level in @ranked { level.name != name }
 
-  @ranked.find_where(level => level.name == name)
+  @ranks.get(name)
 }
 
 fn Level.has_empty_bounds(self) -> Bool {
