@@ -64,6 +64,7 @@ Scores only mix if their levels are equal. `==` compares sources too, so two sco
 - A score that could be added can be subtracted again, which restores the original exactly, and the same holds the other way round. Adding and subtracting are refused only for different levels or an overflow, and a refused change leaves the score as it was.
 - `penalties` lists every penalty and credit in the score once, with its level, source, amount and count, in the order above, and lists nothing else. `total` is the exact sum of a level's penalties.
 - A comparison names the deciding level, and just the sources whose shares differ there, once each, with the right numbers and the most to blame first. Their differences add up to the whole difference in what was measured.
+- A score that refuses a call gives a reason that's true. It names the level that's unknown, the amount that's negative, or a source whose penalties would overflow.
 - A flattener flattens every score within its bounds, stays within its limit, and preserves every win and every tie. Making one is refused only if a level isn't a bounded sum, or if a weight or the sum from some level down could pass the limit.
 - Nothing in the package overflows or panics, as long as memory lasts. A flattener's `limit` has to be above zero, and passing one that isn't panics at your call.
 
@@ -71,7 +72,7 @@ The proofs rely on Stet's own lists, maps and sorting working as its library say
 
 ## What's only tested
 - The printed text of each comparison and each error.
-- Which error a score or a flattener gives when it refuses, and the level or source that the error names.
+- Which error a flattener gives when it refuses, and the level that the error names.
 - That `Level.summed`, `Level.bounded` and `Level.worst_first` make the levels that they say.
 - That each call copes with 200,000 levels, sources or amounts.
 - The demo, and the example above, which test/new-user.sh runs in a new project.

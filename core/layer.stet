@@ -119,6 +119,7 @@ pub type Sign = Int where it == 1 or it == -1
 // A source whose penalties wouldn't fit if the other layer were added with this sign.
 pub fn Layer.find_overflow(self, other: Layer, sign: Sign) -> Text? {
   claim (result is none) == @can_add(other, sign)
+  claim if result is some(source) { @would_overflow(other, sign, source) }
 
   for kind, count in other.counts {
     if not @has_room(kind, sign * count) { return kind.source }
@@ -166,6 +167,12 @@ pub spec fn Layer.has_gained(self, earlier: Layer, source: Str, amount: Int, cou
 
 pub spec fn Layer.can_add(self, other: Layer, sign: Int) -> Bool {
   every kind, count in other.counts { fits(kind, @count(kind) + sign * count) }
+}
+
+pub spec fn Layer.would_overflow(self, other: Layer, sign: Int, source: Str) -> Bool {
+  any kind, count in other.counts {
+    kind.source == source and not fits(kind, @count(kind) + sign * count)
+  }
 }
 
 // Whether this layer is a + sign * b.

@@ -6,6 +6,7 @@ part of layered
 pub fn Score.add(edit self, other: Score) fails ScoreError {
   claim succeeds == (old self).can_add(other, 1)
   claim if succeeds { @is_sum(old self, other, 1) } else { identical(self, old self) }
+  claim if fails ScoreError(error) { (old self).is_refused_for(error, other, 1) }
 
   @add_signed(other, 1)
 }
@@ -14,6 +15,7 @@ pub fn Score.add(edit self, other: Score) fails ScoreError {
 pub fn Score.subtract(edit self, other: Score) fails ScoreError {
   claim succeeds == (old self).can_add(other, -1)
   claim if succeeds { @is_sum(old self, other, -1) } else { identical(self, old self) }
+  claim if fails ScoreError(error) { (old self).is_refused_for(error, other, -1) }
 
   @add_signed(other, -1)
 }
@@ -22,6 +24,7 @@ pub fn Score.subtract(edit self, other: Score) fails ScoreError {
 pub fn Score.plus(take self, other: Score) -> Score fails ScoreError {
   claim succeeds == (old self).can_add(other, 1)
   claim if succeeds { result.is_sum(old self, other, 1) }
+  claim if fails ScoreError(error) { (old self).is_refused_for(error, other, 1) }
 
   @add(other)
   self
@@ -31,6 +34,7 @@ pub fn Score.plus(take self, other: Score) -> Score fails ScoreError {
 pub fn Score.minus(take self, other: Score) -> Score fails ScoreError {
   claim succeeds == (old self).can_add(other, -1)
   claim if succeeds { result.is_sum(old self, other, -1) }
+  claim if fails ScoreError(error) { (old self).is_refused_for(error, other, -1) }
 
   @subtract(other)
   self
@@ -39,6 +43,7 @@ pub fn Score.minus(take self, other: Score) -> Score fails ScoreError {
 fn Score.add_signed(edit self, other: Score, sign: Sign) fails ScoreError {
   claim succeeds == (old self).can_add(other, sign)
   claim if succeeds { @is_sum(old self, other, sign) } else { identical(self, old self) }
+  claim if fails ScoreError(error) { (old self).is_refused_for(error, other, sign) }
 
   if @levels != other.levels { fail :different_levels }
 
@@ -56,6 +61,16 @@ fn Score.add_signed(edit self, other: Score, sign: Sign) fails ScoreError {
 pub spec fn Score.can_add(self, other: Score, sign: Int) -> Bool {
   @levels == other.levels
     and every rank, layer in @layers { layer.can_add(other.layers[rank], sign) }
+}
+
+// The error gives a true reason why self + sign * other can't be worked out.
+spec fn Score.is_refused_for(self, error: ScoreError, other: Score, sign: Int) -> Bool {
+  match error {
+    :different_levels => @levels != other.levels
+    :overflow(source) => @levels == other.levels
+      and any rank, layer in @layers { layer.would_overflow(other.layers[rank], sign, source) }
+    else => false
+  }
 }
 
 // Whether this score is a + sign * b.

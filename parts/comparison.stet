@@ -22,7 +22,7 @@ pub data Share { source: Text, left: i128, right: i128 }
 // Says which score is better, and why. It reads all of the deciding level's penalties, so a search
 // that doesn't need the reason should use is_better_than.
 pub fn Score.compare(self, other: Score) -> Comparison fails ScoreError {
-  claim succeeds == (@levels == other.levels)
+  claim if @levels == other.levels { succeeds } else { fails :different_levels }
   claim if succeeds {
     match result {
       :better(reason) => any rank in 0..@layers.size {

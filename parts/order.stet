@@ -10,14 +10,14 @@ data Difference { rank: Size, measure: Measure, left: i128, right: i128 }
 
 // Whether this score wins at the most important level where the two don't tie.
 pub fn Score.is_better_than(self, other: Score) -> Bool fails ScoreError {
-  claim succeeds == (@levels == other.levels)
+  claim if @levels == other.levels { succeeds } else { fails :different_levels }
   claim if succeeds { result == @beats(other) }
 
   @first_difference(other) is some(difference) and difference.left < difference.right
 }
 
 fn Score.first_difference(self, other: Score) -> Difference? fails ScoreError {
-  claim succeeds == (@levels == other.levels)
+  claim if @levels == other.levels { succeeds } else { fails :different_levels }
   claim if succeeds and result is none { @ties_above(other, @layers.size) }
   claim if succeeds and result is some(found) {
     found.rank < @layers.size

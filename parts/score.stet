@@ -41,6 +41,15 @@ pub fn Score.penalize(edit self, level: Str, source: Str, amount: Int, count: In
       and amount >= 0
       and (amount == 0 or (old @layers)[at].has_room(Kind { source, amount }, count)))
   claim if fails { identical(self, old self) }
+  claim if fails ScoreError(error) {
+    match error {
+      :unknown_level(name) => name == level and @levels.rank_of(level) is none
+      :negative_amount(given) => given == amount and amount < 0
+      :overflow(name) => name == source and @levels.rank_of(level) is not none and amount > 0
+      :different_levels => false
+    }
+  }
+
   claim @levels == old @levels
   claim if succeeds and @levels.rank_of(level) is some(changed) {
     @layers[changed].has_gained((old @layers)[changed], source, amount, count)
@@ -63,7 +72,7 @@ pub fn Score.total(self, level: Str) -> i128 fails ScoreError {
   claim if @levels.rank_of(level) is some(at) {
     succeeds and result == total_of(@layers[at].counts)
   } else {
-    fails
+    fails :unknown_level(name) and name == level
   }
 
   rank = @levels.rank_of(level) else fail :unknown_level(level)
