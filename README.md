@@ -65,14 +65,13 @@ Scores only mix if their levels are equal. `==` compares sources too, so two sco
 - `penalties` lists every penalty and credit in the score once, with its level, source, amount and count, in the order above, and lists nothing else. `total` is the exact sum of a level's penalties.
 - A comparison names the deciding level, and just the sources whose shares differ there, once each, with the right numbers and the most to blame first. Their differences add up to the whole difference in what was measured.
 - A score that refuses a call gives a reason that's true. It names the level that's unknown, the amount that's negative, or a source whose penalties would overflow.
-- A flattener flattens every score within its bounds, stays within its limit, and preserves every win and every tie. Making one is refused only if a level isn't a bounded sum, or if a weight or the sum from some level down could pass the limit.
+- A flattener flattens every score within its bounds, stays within its limit, and preserves every win and every tie. Making one is refused only if a level isn't a bounded sum, or if a weight or the sum from some level down could pass the limit. A refusal names a level that has that fault, and `flatten` names one whose total is out of bounds.
 - Nothing in the package overflows or panics, as long as memory lasts. A flattener's `limit` has to be above zero, and passing one that isn't panics at your call.
 
 The proofs rely on Stet's own lists, maps and sorting working as its library says. They start from the `Level` records, and stop at the values that the calls return, before anything is printed.
 
 ## What's only tested
 - The printed text of each comparison and each error.
-- Which error a flattener gives when it refuses, and the level that the error names.
 - That `Level.summed`, `Level.bounded` and `Level.worst_first` make the levels that they say.
 - That each call copes with 200,000 levels, sources or amounts.
 - The demo, and the example above, which test/new-user.sh runs in a new project.

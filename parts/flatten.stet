@@ -35,6 +35,15 @@ pub fn Flattener.new(levels: Levels, limit: Limit = Int.max_value()) -> Flattene
   claim never panics
   claim succeeds == can_flatten(levels.ranked, limit)
   claim if succeeds { result.levels == levels and result.limit == limit }
+  claim if fails FlattenError(error) {
+    any rank, level in levels.ranked {
+      if level.rule is :summed(some(_)) {
+        error == :overflow(level.name) and not fits_from(levels.ranked, rank, limit)
+      } else {
+        error == :not_bounded(level.name)
+      }
+    }
+  }
 
   var weights = List.filled(levels.ranked.size, 0), least: i128 = 0, greatest: i128 = 0
   for rank, level in reverse levels.ranked {
@@ -66,6 +75,13 @@ pub fn Flattener.flatten(self, score: Score) -> Int fails FlattenError {
     result == flat_from(score, 0) and -@limit <= result <= @limit
   }
 
+  claim if score.levels != @levels { fails :different_levels }
+  claim if score.levels == @levels and fails FlattenError(error) {
+    any rank, level in @levels.ranked {
+      error == :out_of_bounds(level.name) and not is_within_bounds(level, score.layers[rank])
+    }
+  }
+
   if score.levels != @levels { fail :different_levels }
 
   // This goes from the lowest level up, since those are the partial sums that are known to fit.
@@ -92,10 +108,11 @@ fn Level.allows(self, total: i128) -> Bool {
 
 // Every level is a bounded sum, and the score's total there is within its bounds.
 pub spec fn Score.is_in_bounds(self) -> Bool {
-  every rank, level in @levels.ranked {
-    level.rule is :summed(some(bounds))
-      and bounds.min <= total_of(@layers[rank].counts) <= bounds.max
-  }
+  every rank, level in @levels.ranked { is_within_bounds(level, @layers[rank]) }
+}
+
+spec fn is_within_bounds(level: Level, layer: Layer) -> Bool {
+  level.rule is :summed(some(bounds)) and bounds.min <= total_of(layer.counts) <= bounds.max
 }
 
 spec fn can_flatten(ranked: [Level], limit: Int) -> Bool {
