@@ -55,6 +55,19 @@ test "a comparison prints its level and sources" {
     == "better on overtime, by penalties of size 4: 0 vs 1 (Cat 0 vs 1)"
 }
 
+test "a printed comparison has every source, with credits and totals beyond an Int" {
+  most = Int.max_value()
+  a = rota([("rules", "Ann", most), ("rules", "Bob", most), ("rules", "Cat", 5)])
+    .minus(rota([("rules", "Dan", 2)]))
+  b = rota([]).minus(rota([("rules", "Eve", 7)]))
+  expect "{a.compare(b)}"
+    == "worse on rules, by total: 18446744073709551617 vs -7 (Ann {most} vs 0, Bob {most} vs 0, "
+      + "Eve 0 vs -7, Cat 5 vs 0, Dan -2 vs 0)"
+  expect "{b.compare(a)}"
+    == "better on rules, by total: -7 vs 18446744073709551617 (Ann 0 vs {most}, Bob 0 vs {most}, "
+      + "Eve -7 vs 0, Cat 0 vs 5, Dan 0 vs -2)"
+}
+
 test "scores with different levels have no comparison" {
   expect rota([]).compare(Score(Levels([Level.summed("rules")]))) fails :different_levels
 }

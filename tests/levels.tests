@@ -1,4 +1,12 @@
-import layered { Level, Levels }
+import layered { Bounds, Level, Levels }
+
+// The proofs and the model both start from these records, so neither would see a wrong one.
+test "a level has just the name and the bounds that it was given" (name: Text, min: Int, max: Int) {
+  expect Level.summed(name) == Level { name, rule: :summed(none) }
+  expect Level.worst_first(name) == Level { name, rule: :worst_first }
+  expect Level.bounded(name, max, min) == Level { name, rule: :summed(Bounds { min, max }) }
+  expect Level.bounded(name, max) == Level { name, rule: :summed(Bounds { min: 0, max }) }
+}
 
 test "levels keep the order that they were declared in" {
   levels =
