@@ -47,8 +47,10 @@ demo/main.stet is a small planner that improves a rota one move at a time.
 | `total(level)`, `penalties()` | Gives a level's exact total as an i128, or lists every penalty with its source, by level, then largest amount, then source. |
 | `is_better_than(other)` | Says whether this score wins. |
 | `compare(other)` | Returns `:better(reason)`, `:tie` or `:worse(reason)`. The reason has the deciding `level`, what was measured there, and the `sources` whose shares of that differ, with the most to blame first. |
-| `Flattener(levels, limit = Int.max_value())` | Works out the levels' `weights`. It fails if a level isn't a bounded sum, or if a weight or a flattened score could be further from zero than the limit. Pass `1 << 53` for a tool that uses floats. |
+| `Flattener(levels, limit = Int.max_value())` | Works out the levels' `weights`. It fails if a level isn't a bounded sum, or if a weight, a flattened score or its part from some level down could be further from zero than the limit. Pass `1 << 53` for a tool that uses floats. |
 | `flatten(score)` | Adds up each total times its weight, so the better score gets the smaller number. It fails for a score outside the bounds. |
+
+If a tool takes the `weights` and does the multiplying itself, give every level bounds that include zero. Otherwise one total times its weight can pass the limit even though the flattened score doesn't, and the tool may overflow, or round a win to a tie.
 
 Subtracting a penalty that isn't there leaves a *credit*, which is that penalty with a negative count. It compares as the same penalty on the other side would. So you can describe a move as what it adds minus what it removes, and it's an improvement if it's better than an empty score.
 
@@ -61,6 +63,7 @@ Scores only mix if their levels are equal. `==` compares sources too, so two sco
 - The better score is the one that wins at the first level where the two don't tie. A summed level goes by its total. A worst-first one goes by the first pair that differs when each side's penalties are lined up with the worst first.
 - A score that gets one more penalty is worse for it, whatever is then gained at lower levels.
 - The order never goes in a circle, even through ties, and adding the same score to two others doesn't change which is better.
+- `penalize` adds just the penalty that it's given. It's refused only for an unknown level, a negative amount or an overflow.
 - A score that could be added can be subtracted again, which restores the original exactly, and the same holds the other way round. Adding and subtracting are refused only for different levels or an overflow, and a refused change leaves the score as it was.
 - `penalties` lists every penalty and credit in the score once, with its level, source, amount and count, in the order above, and lists nothing else. `total` is the exact sum of a level's penalties.
 - A comparison names the deciding level, and just the sources whose shares differ there, once each, with the right numbers and the most to blame first. Their differences add up to the whole difference in what was measured.
@@ -72,7 +75,7 @@ The proofs rely on Stet's own lists, maps and sorting working as its library say
 
 ## What's only tested
 - The printed text of each comparison and each error.
-- That `Level.summed`, `Level.bounded` and `Level.worst_first` make the levels that they say.
+- That `Level.summed`, `Level.bounded` and `Level.worst_first` make the levels that they say, and the defaults for `min`, `count` and `limit`.
 - That each call copes with 200,000 levels, sources or amounts.
 - The demo, and the example above, which test/new-user.sh runs in a new project.
 

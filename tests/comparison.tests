@@ -46,6 +46,13 @@ test "a worst-first level names only the sources of the deciding amount" {
   })
 }
 
+test "a worst-first level doesn't name a source for a worse amount that only changed hands" {
+  a = rota([("overtime", "Ann", 5), ("overtime", "Bob", 4)])
+  b = rota([("overtime", "Bob", 5), ("overtime", "Ann", 3)])
+  expect a.compare(b) is :worse(reason)
+    and reason.sources == [Share { source: "Bob", left: 1, right: 0 }]
+}
+
 test "a comparison prints its level and sources" {
   a = rota([("rules", "Ann", 3)])
   b = rota([("rules", "Bob", 1)])

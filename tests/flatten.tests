@@ -94,6 +94,13 @@ test "the limit holds for the sum from each level down, and not just for the who
   expect Flattener(levels, limit: 100) fails :overflow("1")
 }
 
+test "the limit doesn't hold for one total times its weight, if some bounds leave out zero" {
+  levels = bounded([(-100, -100), (100, 101)])
+  flattener = Flattener(levels, limit: 101)
+  expect flattener.weights[0] * -100 == -200
+  expect flattener.flatten(with_totals(levels, [-100, 100])) == -100
+}
+
 // Three levels this wide can flatten to about 2^62, so they always fit.
 type Edge = Int where -(1 << 20) <= it <= 1 << 20
 
