@@ -5,7 +5,9 @@ pub module
 // An overflow has to be refused, and never left to a guard.
 must not panic
 
+import ./core/label_index { LabelIndex, Place }
 import ./core/layer { Kind, Layer, Sign, count_at, is_within, total_of }
 
 part parts/levels, parts/score, parts/arithmetic, parts/order, parts/comparison, parts/flatten
+part parts/labels, parts/indexed
 part proofs/order, proofs/comparison, proofs/flatten

@@ -1,4 +1,4 @@
-import layered { FlattenError, LevelsError, ScoreError }
+import layered { FlattenError, LabelError, LevelsError, ScoreError }
 
 test "each error in declaring levels prints its level" {
   expect "{LevelsError.repeated_name("rules")}" == `two levels are named "rules"`
@@ -22,4 +22,9 @@ test "each error in flattening prints what was refused" {
     == `the total on the level "hours" is outside its bounds`
   expect "{FlattenError.different_levels}"
     == "the score and the flattener were made with different levels"
+}
+
+test "each error in using labels prints what was refused" {
+  expect "{LabelError.slash_in_label("load/Ann")}"
+    == `a label can't contain a slash, but "load/Ann" does`
 }

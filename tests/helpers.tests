@@ -34,3 +34,30 @@ pub fn score_of(entries: [Entry]) -> Score {
 
   score
 }
+
+// A score on a ward's levels, from each penalty's level, source and amount.
+pub fn ward(penalties: [(Str, Str, Int)]) -> Score {
+  levels = Levels([Level.summed("rules"), Level.worst_first("hours"), Level.summed("wishes")])
+  var score = Score(levels)
+  for (level, source, amount) in penalties { score.penalize(level, source, amount) }
+  score
+}
+
+pub fn whole_ward() -> Score {
+  ward([
+    ("rules", "clash/Ann/Bob", 2),
+    ("rules", "rest/Ann/mon", 1),
+    ("rules", "rest/Cat/tue", 3),
+    ("hours", "load/Ann", 40),
+    ("hours", "load/Bob", 44),
+    ("hours", "load/Cat", 36),
+    ("wishes", "late/Bob/sun", 5),
+    ("wishes", "budget", 7),
+  ])
+}
+
+pub fn totals(score: Score) -> List<i128> {
+  score.levels.ranked.map(level => score.total(level.name))
+}
+
+pub fn sources(score: Score) -> List<Text> { score.penalties().map(each => each.source) }
