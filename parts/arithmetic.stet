@@ -54,6 +54,13 @@ fn Score.add_signed(edit self, other: Score, sign: Sign) fails ScoreError {
     if @layers[rank].find_overflow(layer, sign) is some(source) { fail :overflow(source) }
   }
 
+  @add_layers(other, sign)
+}
+
+fn Score.add_layers(edit self, other: Score, sign: Sign) {
+  proved require @can_add(other, sign)
+  claim @is_sum(old self, other, sign)
+
   for rank, layer in other.layers { @layers[rank].add(layer, sign) }
 }
 

@@ -18,6 +18,21 @@ pub fn IndexedScore.select(self, labels: [Text]) -> Score fails LabelError {
   @with_any(label_set(labels))
 }
 
+// Takes out all that the labels select, puts the fresh score's penalties in, and returns what was
+// taken out. Replacing again with that undoes it.
+pub fn IndexedScore.replace(edit self, labels: [Text], fresh: Score) -> ignorable Score
+    fails LabelError {
+  wanted = label_set(labels)
+  if @score.levels != fresh.levels { fail :different_levels }
+  if fresh.find_stray_source(wanted) is some(source) { fail :stray_source(source) }
+
+  // Taking out comes first, so each fresh penalty lands on a count of zero and can't overflow.
+  removed = @with_any(wanted)
+  @add_layers(removed, -1)
+  @add_layers(fresh, 1)
+  removed
+}
+
 // Like Score.penalize.
 pub fn IndexedScore.penalize(edit self, level: Str, source: Str, amount: Int, count: Int = 1)
     fails ScoreError {
@@ -37,6 +52,13 @@ pub fn IndexedScore.add(edit self, other: Score) fails ScoreError {
 // Like Score.subtract.
 pub fn IndexedScore.subtract(edit self, other: Score) fails ScoreError {
   @score.subtract(other)
+  reindex(edit @index, @score, changed: other)
+}
+
+fn IndexedScore.add_layers(edit self, other: Score, sign: Sign) {
+  proved require @score.can_add(other, sign)
+
+  @score.add_layers(other, sign)
   reindex(edit @index, @score, changed: other)
 }
 

@@ -2,12 +2,14 @@
 
 part of layered
 
-pub type LabelError = slash_in_label(Text)
+pub type LabelError = slash_in_label(Text) | stray_source(Text) | different_levels
 
 pub LabelError is Shown {
   fn text(self) -> Text {
     match self {
       :slash_in_label(label) => "a label can't contain a slash, but \"{label}\" does"
+      :stray_source(source) => "the source \"{source}\" has none of the labels being replaced"
+      :different_levels => "the scores were made with different levels"
     }
   }
 }
@@ -16,4 +18,15 @@ pub LabelError is Shown {
 fn label_set(labels: [Text]) -> Set<Text> fails LabelError {
   if labels.first_where(label => label.has('/')) is some(label) { fail :slash_in_label(label) }
   Set.of(labels)
+}
+
+// A source in the score that has none of the labels.
+fn Score.find_stray_source(self, labels: Set<Text>) -> Text? {
+  for layer in @layers {
+    for kind, _ in layer.counts {
+      if not kind.source.split('/').any(label => labels.has(label)) { return kind.source }
+    }
+  }
+
+  none
 }

@@ -27,4 +27,7 @@ test "each error in flattening prints what was refused" {
 test "each error in using labels prints what was refused" {
   expect "{LabelError.slash_in_label("load/Ann")}"
     == `a label can't contain a slash, but "load/Ann" does`
+  expect "{LabelError.stray_source("load/Ann")}"
+    == `the source "load/Ann" has none of the labels being replaced`
+  expect "{LabelError.different_levels}" == "the scores were made with different levels"
 }

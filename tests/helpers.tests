@@ -56,6 +56,16 @@ pub fn whole_ward() -> Score {
   ])
 }
 
+// Ann's and Bob's part of the ward after a move.
+pub fn fresh_pair() -> Score {
+  ward([
+    ("rules", "rest/Bob/wed", 1),
+    ("hours", "load/Ann", 42),
+    ("hours", "load/Bob", 42),
+    ("wishes", "late/Ann/sun", 90),
+  ])
+}
+
 pub fn totals(score: Score) -> List<i128> {
   score.levels.ranked.map(level => score.total(level.name))
 }

@@ -1,0 +1,65 @@
+import layered { IndexedScore, Level, Levels, Reason, Score }
+import ./helpers { fresh_pair, totals, ward, whole_ward }
+
+test "replacing returns what was selected, and replacing with that undoes it" {
+  var indexed = IndexedScore(whole_ward())
+  selected = indexed.select(["Ann", "Bob"])
+  removed = indexed.replace(["Ann", "Bob"], fresh_pair())
+  expect removed == selected
+  expect indexed.score.penalties().size == 7
+  expect totals(indexed.score) == [4, 120, 97]
+  expect indexed.select(["Ann", "Bob"]) == fresh_pair()
+
+  expect indexed.replace(["Ann", "Bob"], removed) == fresh_pair()
+  expect indexed.score == whole_ward()
+}
+
+test "the fresh score stands against the selected one as the new score does against the old" {
+  var indexed = IndexedScore(whole_ward())
+  removed = indexed.replace(["Ann", "Bob"], fresh_pair())
+  expect fresh_pair().compare(removed) is :better(Reason { level: "rules", left: 1, right: 3, .. })
+  expect indexed.score.compare(whole_ward())
+    is :better(Reason { level: "rules", left: 4, right: 6, .. })
+}
+
+test "a fresh source with none of the labels is refused, and nothing changes" {
+  var indexed = IndexedScore(whole_ward())
+  fresh = ward([("hours", "load/Cat", 30), ("hours", "load/Ann", 46)])
+  expect indexed.replace(["Cat"], fresh) fails :stray_source("load/Ann")
+  expect indexed.replace(["Cat"], ward([]).minus(fresh)) fails :stray_source("load/Ann")
+  expect indexed.score == whole_ward()
+  expect indexed.select(["Cat"]) == IndexedScore(whole_ward()).select(["Cat"])
+}
+
+test "a slash is refused first, and then different levels" {
+  var indexed = IndexedScore(whole_ward())
+  var other = Score(Levels([Level.summed("rules")]))
+  other.penalize("rules", "Dan", 1)
+  expect indexed.replace(["Ann", "load/Ann"], other) fails :slash_in_label("load/Ann")
+  expect indexed.replace(["Ann"], other) fails :different_levels
+  expect indexed.score == whole_ward()
+}
+
+test "with no labels, only an empty score can be put in" {
+  var indexed = IndexedScore(whole_ward())
+  expect indexed.replace([], ward([])) == ward([])
+  expect indexed.replace([], ward([("wishes", "budget", 7)])) fails :stray_source("budget")
+  expect indexed.score == whole_ward()
+}
+
+test "replacing is never refused for overflow" {
+  penalty = ward([("rules", "cost/Ann", 9223372036854775807)])
+  credit = ward([]).minus(penalty)
+  var indexed = IndexedScore(credit)
+  expect indexed.replace(["Ann"], penalty) == credit
+  expect indexed.score == penalty
+  expect indexed.replace(["Ann"], penalty) == penalty
+  expect indexed.score == penalty
+}
+
+test "what's replaced under one label is gone from its other labels too" {
+  var indexed = IndexedScore(whole_ward())
+  indexed.replace(["Ann"], ward([("rules", "clash/Cat/Ann", 1)]))
+  expect indexed.select(["clash"]) == ward([("rules", "clash/Cat/Ann", 1)])
+  expect indexed.select(["Bob"]) == ward([("hours", "load/Bob", 44), ("wishes", "late/Bob/sun", 5)])
+}
