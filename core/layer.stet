@@ -61,6 +61,9 @@ pub fn Layer.count_of_amount(self, amount: Int) -> i128 {
   @counts_by_amount.get(amount) else 0
 }
 
+// The amounts whose penalties and credits don't cancel out, with the largest first.
+pub fn Layer.amounts(self) -> List<Int> { @counts_by_amount.keys().sorted_by(amount => -amount) }
+
 // The largest amount that the two layers have different numbers of. If you line up each layer's
 // penalties with the worst first, it's the larger one in the first pair that differs.
 pub fn Layer.worst_difference(self, other: Layer) -> Int? {

@@ -2,16 +2,29 @@
 
 part of layered
 
-pub type LabelError = slash_in_label(Text) | stray_source(Text) | different_levels
+pub type LabelError =
+  | slash_in_label(Text)
+  | stray_source(Text)
+  | bad_position(Int)
+  | different_levels
 
 pub LabelError is Shown {
   fn text(self) -> Text {
     match self {
       :slash_in_label(label) => "a label can't contain a slash, but \"{label}\" does"
       :stray_source(source) => "the source \"{source}\" has none of the labels being replaced"
+      :bad_position(position) => "labels are counted from 1, so there's no position {position}"
       :different_levels => "the scores were made with different levels"
     }
   }
+}
+
+// Which of a source's labels to group it by.
+type Position = Int where it >= 1
+
+// The source's label at that position, or its whole name if it has too few.
+fn group_of(source: Str, position: Position) -> Str {
+  source.split('/').get(position - 1) else source
 }
 
 // Drops repeats, so that a label's penalties are only visited once.

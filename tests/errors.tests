@@ -29,5 +29,6 @@ test "each error in using labels prints what was refused" {
     == `a label can't contain a slash, but "load/Ann" does`
   expect "{LabelError.stray_source("load/Ann")}"
     == `the source "load/Ann" has none of the labels being replaced`
+  expect "{LabelError.bad_position(0)}" == "labels are counted from 1, so there's no position 0"
   expect "{LabelError.different_levels}" == "the scores were made with different levels"
 }
