@@ -16,7 +16,7 @@ pub data Reason {
   sources: List<Share>,
 }
 
-// One source's part of what each score measures.
+// One source's part of what each score measures. From compare_by, `source` is a group's name.
 pub data Share { source: Text, left: i128, right: i128 }
 
 // Says which score is better, and why. It reads all of the deciding level's penalties, so a search
@@ -26,13 +26,15 @@ pub fn Score.compare(self, other: Score) -> Comparison fails ScoreError {
   claim if succeeds {
     match result {
       :better(reason) => any rank in 0..@layers.size {
-        @ties_above(other, rank) and @wins_at(other, rank) and reason.describes(self, other, rank)
+        @ties_above(other, rank)
+          and @wins_at(other, rank)
+          and reason.describes(self, other, rank, none)
       }
       :tie => @ties_above(other, @layers.size)
       :worse(reason) => any rank in 0..@layers.size {
         @ties_above(other, rank)
           and other.wins_at(self, rank)
-          and reason.describes(self, other, rank)
+          and reason.describes(self, other, rank, none)
       }
     }
   }
@@ -44,8 +46,18 @@ pub fn Score.compare(self, other: Score) -> Comparison fails ScoreError {
 
   claim if succeeds and result is :better(reason) | :worse(reason) { reason.is_in_order_of_blame() }
 
+  @compare_groups(other, none)
+}
+
+// Like compare, but with one share for each group that break_down would make at that position.
+pub fn Score.compare_by(self, other: Score, position: Int) -> Comparison fails LabelError {
+  checked = Position.of(position) else fail :bad_position(position)
+  @compare_groups(other, checked) catch _ { fail :different_levels }
+}
+
+fn Score.compare_groups(self, other: Score, position: Position?) -> Comparison fails ScoreError {
   Difference { rank, measure, left, right } = @first_difference(other) else return :tie
-  var sources = differing_shares(measure, @layers[rank], other.layers[rank])
+  var sources = differing_shares(measure, position, @layers[rank], other.layers[rank])
   toward_loser = if left < right { 1 } else { -1 }
   sources.sort_by(share => (toward_loser * (share.left - share.right), share.source[..]))
 
@@ -53,20 +65,25 @@ pub fn Score.compare(self, other: Score) -> Comparison fails ScoreError {
   if left < right { :better(reason) } else { :worse(reason) }
 }
 
-fn differing_shares(measure: Measure, left: Layer, right: Layer) -> List<Share> {
-  claim are_differing_shares(result, measure, left, right)
+fn differing_shares(
+  measure: Measure,
+  position: Position?,
+  left: Layer,
+  right: Layer,
+) -> List<Share> {
+  claim are_differing_shares(result, measure, position, left, right)
   claim gap_of(result) == measured(left, measure) - measured(right, measure)
   claim every share in result {
     is_within(share.left - share.right, left.counts.size + right.counts.size)
   }
 
-  on_left = measure.by_source(left)
-  on_right = measure.by_source(right)
+  on_left = measure.by_group(left, position)
+  on_right = measure.by_group(right, position)
   sources = Set.of(on_left.keys()).union(Set.of(on_right.keys())).keys()
   var shares = List<Share>()
   for at, source in sources {
     invariant every done in sources[..at] {
-      if share_of(left, measure, done) != share_of(right, measure, done) {
+      if share_of(left, measure, position, done) != share_of(right, measure, position, done) {
         any each in shares { each.source == done }
       }
     }
@@ -74,8 +91,8 @@ fn differing_shares(measure: Measure, left: Layer, right: Layer) -> List<Share> 
     invariant every share in shares { sources[..at].has(share.source) }
     invariant shares.all_distinct(share => share.source)
     invariant gap_of(shares)
-      == shares_in(left.counts.entry_list(), measure, sources[..at])
-        - shares_in(right.counts.entry_list(), measure, sources[..at])
+      == shares_in(left.counts.entry_list(), measure, position, sources[..at])
+        - shares_in(right.counts.entry_list(), measure, position, sources[..at])
 
     // The sources come from a Set, so this one hasn't been named yet.
     prove not sources[..at].has(source)
@@ -87,30 +104,35 @@ fn differing_shares(measure: Measure, left: Layer, right: Layer) -> List<Share> 
     if on_left.has(source) or on_right.has(source) { sources.has(source) }
   }
 
-  proof shares_add_up(left, measure, sources)
-  proof shares_add_up(right, measure, sources)
+  proof shares_add_up(left, measure, position, sources)
+  proof shares_add_up(right, measure, position, sources)
   shares
 }
 
-fn Measure.by_source(self, layer: Layer) -> Map<Text, i128> {
+fn Measure.by_group(self, layer: Layer, position: Position?) -> Map<Text, i128> {
   claim never panics
-  claim every source: Text { (result.get(source) else 0) == share_of(layer, self, source) }
+  claim every source: Text {
+    (result.get(source) else 0) == share_of(layer, self, position, source)
+  }
+
   claim every source: Text { is_within(result.get(source) else 0, layer.counts.size) }
   claim every kind, _ in layer.counts {
-    weight_of(kind.amount, self) == 0 or result.has(kind.source)
+    weight_of(kind.amount, self) == 0 or result.has(group_of(kind.source, position))
   }
 
   var parts = Map<Text, i128>()
   for kind, count in layer.counts {
     spec done = layer.counts.entry_list()[..layer.counts.size - _rest.size()]
 
-    invariant every source: Text { (parts.get(source) else 0) == share_in(done, self, source) }
+    invariant every source: Text {
+      (parts.get(source) else 0) == share_in(done, self, position, source)
+    }
+
     invariant every source: Text { is_within(parts.get(source) else 0, done.size) }
 
-    match self {
-      :total => parts.get_or_insert(kind.source, 0) += i128(kind.amount) * count
-      :count_of(amount) => if kind.amount == amount { parts.get_or_insert(kind.source, 0) += count }
-    }
+    if self is :count_of(amount) and kind.amount != amount { continue }
+    part = if self is :total { i128(kind.amount) * count } else { i128(count) }
+    parts.get_or_insert(group_of(kind.source, position), 0) += part
   }
 
   parts
@@ -139,25 +161,31 @@ pub Reason is Shown {
   }
 }
 
-spec fn Reason.describes(self, left: Score, right: Score, rank: Int) -> Bool {
+spec fn Reason.describes(self, left: Score, right: Score, rank: Int, position: Position?) -> Bool {
   0 <= rank < min(left.layers.size, right.layers.size)
     and @level == left.levels.ranked[rank].name
     and decides(@measure, left.levels.ranked[rank].rule, left.layers[rank], right.layers[rank])
     and @left == measured(left.layers[rank], @measure)
     and @right == measured(right.layers[rank], @measure)
-    and are_differing_shares(@sources, @measure, left.layers[rank], right.layers[rank])
+    and are_differing_shares(@sources, @measure, position, left.layers[rank], right.layers[rank])
 }
 
 // Each share is right, and they name just the sources whose shares differ, once each.
-spec fn are_differing_shares(shares: [Share], measure: Measure, left: Layer, right: Layer) -> Bool {
+spec fn are_differing_shares(
+  shares: [Share],
+  measure: Measure,
+  position: Position?,
+  left: Layer,
+  right: Layer,
+) -> Bool {
   (every share in shares {
-    share.left == share_of(left, measure, share.source)
-      and share.right == share_of(right, measure, share.source)
+    share.left == share_of(left, measure, position, share.source)
+      and share.right == share_of(right, measure, position, share.source)
       and share.left != share.right
   })
     and shares.all_distinct(share => share.source)
     and every source: Text {
-      if share_of(left, measure, source) != share_of(right, measure, source) {
+      if share_of(left, measure, position, source) != share_of(right, measure, position, source) {
         any share in shares { share.source == source }
       }
     }
@@ -180,13 +208,22 @@ spec fn Reason.blame(self, share: Share) -> Int {
   if @left > @right { share.left - share.right } else { share.right - share.left }
 }
 
-spec fn share_of(layer: Layer, measure: Measure, source: Str) -> Int {
-  share_in(layer.counts.entry_list(), measure, source)
+spec fn share_of(layer: Layer, measure: Measure, position: Position?, source: Str) -> Int {
+  share_in(layer.counts.entry_list(), measure, position, source)
 }
 
-spec fn share_in(entries: [MapEntry<Kind, Int>], measure: Measure, source: Str) -> Int {
+spec fn share_in(
+  entries: [MapEntry<Kind, Int>],
+  measure: Measure,
+  position: Position?,
+  source: Str,
+) -> Int {
   entries.sum(entry => {
-    if entry.key.source == source { weight_of(entry.key.amount, measure) * entry.value } else { 0 }
+    if group_of(entry.key.source, position) == source {
+      weight_of(entry.key.amount, measure) * entry.value
+    } else {
+      0
+    }
   })
 }
 

@@ -22,9 +22,10 @@ pub LabelError is Shown {
 // Which of a source's labels to group it by.
 type Position = Int where it >= 1
 
-// The source's label at that position, or its whole name if it has too few.
-fn group_of(source: Str, position: Position) -> Str {
-  source.split('/').get(position - 1) else source
+// The source's label at that position, or its whole name if it has too few. With no position, each
+// source is a group of its own.
+fn group_of(source: Str, position: Position?) -> Str {
+  if position is some(at) { source.split('/').get(at - 1) else source } else { source }
 }
 
 // Drops repeats, so that a label's penalties are only visited once.
