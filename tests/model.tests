@@ -52,6 +52,50 @@ pub fn compare(levels: [Level], left: [Penalty], right: [Penalty]) -> Comparison
   :tie
 }
 
+pub fn has_any_label(source: Str, labels: [Text]) -> Bool {
+  labels_of(source).any(label => labels.has(label))
+}
+
+pub fn select(score: [Penalty], labels: [Text]) -> List<Penalty> {
+  score.filter(each => has_any_label(each.source, labels))
+}
+
+pub fn replace(score: [Penalty], labels: [Text], fresh: [Penalty]) -> List<Penalty> {
+  score.filter(each => not has_any_label(each.source, labels)) + fresh
+}
+
+pub fn break_down(levels: [Level], score: [Penalty], position: Int) -> List<(Text, List<Penalty>)> {
+  listed = penalties(levels, score)
+  names = Set.of(listed.map(each => group_name(each.source, position))).keys().sorted()
+  var groups =
+    names.map(name => (name, listed.filter(each => group_name(each.source, position) == name)))
+  groups.sort_with((a, b) => compare(levels, a.1, b.1) is :worse(_))
+  groups
+}
+
+// Each penalty is renamed for its group. Nothing here can overflow, since a list isn't merged.
+pub fn compare_by(levels: [Level], left: [Penalty], right: [Penalty], position: Int) -> Comparison {
+  compare(
+    levels,
+    left.map(each => Penalty { ..each, source: group_name(each.source, position) }),
+    right.map(each => Penalty { ..each, source: group_name(each.source, position) }),
+  )
+}
+
+fn group_name(source: Str, position: Int) -> Text {
+  labels = labels_of(source)
+  if position > labels.size { source } else { labels[position - 1] }
+}
+
+fn labels_of(source: Str) -> List<Text> {
+  var labels: List<Text> = [""]
+  for character in source.chars {
+    if character == '/' { labels.push("") } else { labels[labels.size - 1].push_char(character) }
+  }
+
+  labels
+}
+
 // Lines up each side's penalties, worst first, and strikes out pairs until two amounts differ. A
 // side that has run out gives 0. Counts can be huge, so a run of equal pairs goes all at once.
 fn first_unequal_pair(left: [Penalty], right: [Penalty]) -> (i128, i128) {

@@ -1,7 +1,8 @@
 // Every call, on a score that's large in each way that one can be. At this size, work that grows by
 // the square of the input runs past a test's limit on steps, however fast the machine is.
 
-import layered { Flattener, Level, Levels, Penalty, Score }
+import layered { Flattener, Group, IndexedScore, Level, Levels, Penalty, Score }
+import ./helpers { totals, ward }
 
 const many = 200_000
 
@@ -67,4 +68,70 @@ test "a small move costs little, however large the score that it's added to" {
 
   for _ in 0..many { score.subtract(move) }
   expect score.total("hours") == many * (many + 1) / 2
+}
+
+fn nurse_score(nurse: Int, amount: Int) -> Score {
+  ward([
+    ("rules", "rest/n{nurse}/mon", amount),
+    ("rules", "rest/n{nurse}/tue", amount),
+    ("hours", "load/n{nurse}", amount),
+    ("wishes", "late/n{nurse}/sat", amount),
+    ("wishes", "late/n{nurse}/sun", amount),
+  ])
+}
+
+// Each has five sources.
+const nurses = many / 5
+
+test "selecting and replacing cost little among many sources, with other changes in between" {
+  var score = ward([])
+  for nurse in 0..nurses { score.add(nurse_score(nurse, nurse + 1)) }
+
+  var indexed = IndexedScore(score)
+  for nurse in 0..nurses {
+    extra = ward([("wishes", "late/n{nurse}/fri", 1)])
+    indexed.add(extra)
+    indexed.penalize("wishes", "late/n{nurse}/fri", 1)
+    indexed.subtract(extra)
+    expect indexed.replace(["n{nurse}"], nurse_score(nurse, 1)).total("wishes") == 2 * nurse + 3
+
+    // Many sources have had this label, but none has it now.
+    expect indexed.select(["fri"]) == ward([])
+  }
+
+  expect totals(indexed.score) == [2 * nurses, nurses, 2 * nurses]
+}
+
+test "selecting and replacing cope with many labels, and with one that's given many times" {
+  labels = List.filled_by(many, at => "n{at}") + List.filled<Text>(many, "load")
+  var score = ward([])
+  for at in 0..many { score.penalize("hours", "load/n{at}", 8) }
+
+  var indexed = IndexedScore(score)
+  expect indexed.replace(labels, score) == score
+  expect indexed.replace(["load"], ward([])) == score
+  expect indexed.score == ward([])
+}
+
+// The large group sorts last, so a sort may compare it with each of the others.
+test "grouping copes with many groups beside one that has many amounts" {
+  var score = ward([])
+  for amount in 1..=many / 2 { score.penalize("hours", "load/pool", amount) }
+  for at in 1..=many / 2 { score.penalize("hours", "load/n{at}", many + at % 2) }
+
+  groups = score.break_down(2)
+  expect groups.size == many / 2 + 1
+  expect groups.first()?.name == "n1" and groups.last()?.name == "pool"
+  expect score.compare_by(ward([]), 2) is :worse(reason) and reason.sources.size == many / 4
+}
+
+test "the calls on labels cope with many levels" {
+  levels = Levels(List.filled_by(many, rank => Level.worst_first("level {rank}")))
+  var score = Score(levels)
+  for level in levels.ranked { score.penalize(level.name, "load/Ann", 1) }
+
+  expect score.break_down(2) == [Group { name: "Ann", score }]
+  expect score.compare_by(score, 2) == :tie
+  var indexed = IndexedScore(score)
+  expect indexed.replace(["Ann"], Score(levels)) == score
 }

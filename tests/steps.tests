@@ -5,11 +5,11 @@ import layered { Level, Levels, Penalty, Score }
 import ./helpers { Person }
 import ./model
 
-type LevelKind = summed | bounded | worst_first
-type LevelKinds = List<LevelKind> where 1 <= it.size <= 5
+pub type LevelKind = summed | bounded | worst_first
+pub type LevelKinds = List<LevelKind> where 1 <= it.size <= 5
 
 // Most numbers are one of a few, so that large penalties meet, tie and overflow as small ones do.
-type Number =
+pub type Number =
   | one
   | small(Offset)
   | near_2_to_32(Offset)
@@ -17,8 +17,8 @@ type Number =
   | near_max(Offset)
   | other(Natural)
 
-type Offset = Int where 0 <= it <= 3
-type Natural = Int where it >= 0
+pub type Offset = Int where 0 <= it <= 3
+pub type Natural = Int where it >= 0
 
 fn Number.value(self) -> Int {
   match self {
@@ -32,10 +32,10 @@ fn Number.value(self) -> Int {
 }
 
 // One of the amount and the count is usually small, or nearly every change would overflow.
-type Sizes = large_amount(Number, Offset) | large_count(Offset, Number) | both(Number, Number)
-data Change { rank: u8, person: Person, sizes: Sizes, is_credit: Bool }
+pub type Sizes = large_amount(Number, Offset) | large_count(Offset, Number) | both(Number, Number)
+pub data Change { rank: u8, person: Person, sizes: Sizes, is_credit: Bool }
 
-fn Change.penalty(self, levels: [Level]) -> Penalty {
+pub fn Change.penalty(self, levels: [Level]) -> Penalty {
   (amount, count): (Int, Int) = match @sizes {
     :large_amount(large, small) => (large.value(), small)
     :large_count(small, large) => (small, large.value())
@@ -94,7 +94,7 @@ fn expect_agreement(levels: [Level], left: Pair, right: Pair) {
 // The names aren't in alphabetical order, so that sorting by name can't pass for sorting by rank.
 const level_names: List<Text> = ["rules", "hours", "wishes", "cost", "travel"]
 
-fn levels_of(kinds: [LevelKind]) -> List<Level> {
+pub fn levels_of(kinds: [LevelKind]) -> List<Level> {
   List.filled_by(kinds.size, rank => match kinds[rank] {
     :summed => Level.summed(level_names[rank])
     :bounded => Level.bounded(level_names[rank], max: 3, min: -1)
