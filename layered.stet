@@ -5,9 +5,9 @@ pub module
 // An overflow has to be refused, and never left to a guard.
 must not panic
 
-import ./core/label_index { LabelIndex, Place }
+import ./core/label_index { LabelIndex, Place, has_label }
 import ./core/layer { Kind, Layer, Sign, count_at, is_within, total_of }
 
 part parts/levels, parts/score, parts/arithmetic, parts/order, parts/comparison, parts/flatten
 part parts/labels, parts/indexed, parts/breakdown
-part proofs/order, proofs/comparison, proofs/flatten
+part proofs/order, proofs/comparison, proofs/flatten, proofs/indexed

@@ -7,20 +7,57 @@ pub data Place { rank: Size, kind: Kind }
 
 pub type LabelIndex { pub readonly places: Map<Text, Set<Place>> = Map() }
 
-pub fn LabelIndex.new() -> LabelIndex { LabelIndex {} }
+pub fn LabelIndex.new() -> LabelIndex {
+  claim result.places.is_empty()
+
+  LabelIndex {}
+}
 
 // Lists the place under each of its source's labels, or takes it off their lists if the score no
 // longer holds anything there.
 pub fn LabelIndex.update(edit self, place: Place, is_held: Bool) {
+  claim every label: Text {
+    every each: Place {
+      @lists(label, each)
+        == if each == place and has_label(place.kind.source, label) {
+          is_held
+        } else {
+          (old self).lists(label, each)
+        }
+    }
+  }
+
+  spec labels = place.kind.source.parts('/')
   for label in place.kind.source.split('/') {
+    spec done = labels[..labels.size - _rest.remaining().size]
+
+    invariant every name: Text {
+      every each: Place {
+        @lists(name, each)
+          == if each == place and done.has(name) { is_held } else { (old self).lists(name, each) }
+      }
+    }
+
     if is_held { @places.get_or_insert(label, Set()).add(place) } else { @remove(label, place) }
   }
 }
 
 fn LabelIndex.remove(edit self, label: Str, place: Place) {
+  claim every name: Text {
+    every each: Place {
+      @lists(name, each) == ((old self).lists(name, each) and not (name == label and each == place))
+    }
+  }
+
   edit listed = @places.get(label) else return
   listed.swap_remove(place)
 
   // A long search may go through any number of labels, so those that are out of use are dropped.
   if listed.is_empty() { @places.swap_remove(label) }
 }
+
+pub spec fn LabelIndex.lists(self, label: Str, place: Place) -> Bool {
+  @places.get(label) is some(listed) and listed.has(place)
+}
+
+pub spec fn has_label(source: Str, label: Str) -> Bool { source.parts('/').has(label) }

@@ -23,39 +23,29 @@ pub data Share { source: Text, left: i128, right: i128 }
 // that doesn't need the reason should use is_better_than.
 pub fn Score.compare(self, other: Score) -> Comparison fails ScoreError {
   claim if @levels == other.levels { succeeds } else { fails :different_levels }
-  claim if succeeds {
-    match result {
-      :better(reason) => any rank in 0..@layers.size {
-        @ties_above(other, rank)
-          and @wins_at(other, rank)
-          and reason.describes(self, other, rank, none)
-      }
-      :tie => @ties_above(other, @layers.size)
-      :worse(reason) => any rank in 0..@layers.size {
-        @ties_above(other, rank)
-          and other.wins_at(self, rank)
-          and reason.describes(self, other, rank, none)
-      }
-    }
-  }
-
-  // The sources account for the whole difference, and the most to blame comes first.
-  claim if succeeds and result is :better(reason) | :worse(reason) {
-    gap_of(reason.sources) == reason.left - reason.right
-  }
-
-  claim if succeeds and result is :better(reason) | :worse(reason) { reason.is_in_order_of_blame() }
+  claim if succeeds { result.is_right_for(self, other, none) }
 
   @compare_groups(other, none)
 }
 
 // Like compare, but with one share for each group that break_down would make at that position.
 pub fn Score.compare_by(self, other: Score, position: Int) -> Comparison fails LabelError {
+  claim if position < 1 {
+    fails :bad_position(given) and given == position
+  } else if @levels != other.levels {
+    fails :different_levels
+  } else {
+    succeeds and result.is_right_for(self, other, position)
+  }
+
   checked = Position.of(position) else fail :bad_position(position)
   @compare_groups(other, checked) catch _ { fail :different_levels }
 }
 
 fn Score.compare_groups(self, other: Score, position: Position?) -> Comparison fails ScoreError {
+  claim if @levels == other.levels { succeeds } else { fails :different_levels }
+  claim if succeeds { result.is_right_for(self, other, position) }
+
   Difference { rank, measure, left, right } = @first_difference(other) else return :tie
   var sources = differing_shares(measure, position, @layers[rank], other.layers[rank])
   toward_loser = if left < right { 1 } else { -1 }
@@ -159,6 +149,27 @@ pub Reason is Shown {
     shares = @sources.map(share => "{share.source} {share.left} vs {share.right}")
     "{@level}, by {what}: {@left} vs {@right} ({shares.join(", ")})"
   }
+}
+
+spec fn Comparison.is_right_for(self, left: Score, right: Score, position: Position?) -> Bool {
+  match self {
+    :better(reason) => reason.accounts_for_all() and any rank in 0..left.layers.size {
+      left.ties_above(right, rank)
+        and left.wins_at(right, rank)
+        and reason.describes(left, right, rank, position)
+    }
+    :tie => left.ties_above(right, left.layers.size)
+    :worse(reason) => reason.accounts_for_all() and any rank in 0..left.layers.size {
+      left.ties_above(right, rank)
+        and right.wins_at(left, rank)
+        and reason.describes(left, right, rank, position)
+    }
+  }
+}
+
+// The shares account for the whole difference, and the most to blame comes first.
+spec fn Reason.accounts_for_all(self) -> Bool {
+  gap_of(@sources) == @left - @right and @is_in_order_of_blame()
 }
 
 spec fn Reason.describes(self, left: Score, right: Score, rank: Int, position: Position?) -> Bool {

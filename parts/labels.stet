@@ -25,17 +25,40 @@ type Position = Int where it >= 1
 // The source's label at that position, or its whole name if it has too few. With no position, each
 // source is a group of its own.
 fn group_of(source: Str, position: Position?) -> Str {
+  claim never panics
+  claim if position is some(at) and at <= source.parts('/').size {
+    result == source.parts('/')[at - 1]
+  } else {
+    result == source
+  }
+
   if position is some(at) { source.split('/').get(at - 1) else source } else { source }
 }
 
 // Drops repeats, so that a label's penalties are only visited once.
 fn label_set(labels: [Text]) -> Set<Text> fails LabelError {
+  claim succeeds == are_labels(labels)
+  claim if succeeds {
+    every source: Text {
+      has_any_label(source, result.keys()) == has_any_label(source, labels)
+    }
+  }
+
+  claim if fails {
+    fails :slash_in_label(label) and labels.has(label) and label.has('/')
+  }
+
   if labels.first_where(label => label.has('/')) is some(label) { fail :slash_in_label(label) }
   Set.of(labels)
 }
 
 // A source in the score that has none of the labels.
 fn Score.find_stray_source(self, labels: Set<Text>) -> Text? {
+  claim (result is none) == @is_all_under(labels.keys())
+  claim if result is some(source) {
+    @has_source(source) and not has_any_label(source, labels.keys())
+  }
+
   for layer in @layers {
     for kind, _ in layer.counts {
       if not kind.source.split('/').any(label => labels.has(label)) { return kind.source }
@@ -43,4 +66,25 @@ fn Score.find_stray_source(self, labels: Set<Text>) -> Text? {
   }
 
   none
+}
+
+pub spec fn are_labels(labels: [Text]) -> Bool {
+  every label in labels { not label.has('/') }
+}
+
+pub spec fn has_any_label(source: Str, labels: [Text]) -> Bool {
+  any label in labels { has_label(source, label) }
+}
+
+// Each of the score's sources has one of the labels.
+pub spec fn Score.is_all_under(self, labels: [Text]) -> Bool {
+  every layer in @layers {
+    every kind, _ in layer.counts { has_any_label(kind.source, labels) }
+  }
+}
+
+spec fn Score.has_source(self, source: Str) -> Bool {
+  any layer in @layers {
+    any kind, _ in layer.counts { kind.source == source }
+  }
 }

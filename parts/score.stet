@@ -36,27 +36,14 @@ pub fn Score.new(levels: Levels) -> Score {
 // is no penalty at all.
 pub fn Score.penalize(edit self, level: Str, source: Str, amount: Int, count: Int = 1)
     fails ScoreError {
-  claim succeeds
-    == ((old @levels).rank_of(level) is some(at)
-      and amount >= 0
-      and (amount == 0 or (old @layers)[at].has_room(Kind { source, amount }, count)))
-  claim if fails { identical(self, old self) }
-  claim if fails ScoreError(error) {
-    match error {
-      :unknown_level(name) => name == level and @levels.rank_of(level) is none
-      :negative_amount(given) => given == amount and amount < 0
-      :overflow(name) => name == source and @levels.rank_of(level) is not none and amount > 0
-      :different_levels => false
-    }
+  claim succeeds == (old self).can_penalize(level, source, amount, count)
+  claim if succeeds {
+    @is_penalized(old self, level, source, amount, count)
+  } else {
+    identical(self, old self)
   }
 
-  claim @levels == old @levels
-  claim if succeeds and @levels.rank_of(level) is some(changed) {
-    @layers[changed].has_gained((old @layers)[changed], source, amount, count)
-      and every other, layer in @layers {
-        other == changed or identical(layer, (old @layers)[other])
-      }
-  }
+  claim if fails ScoreError(error) { @refuses_penalty_for(error, level, source, amount) }
 
   rank = @levels.rank_of(level) else fail :unknown_level(level)
   if amount < 0 { fail :negative_amount(amount) }
@@ -112,6 +99,45 @@ fn penalties_on(level: Str, layer: Layer) -> List<Penalty> {
 
   penalties.sort_by(penalty => (-penalty.amount, penalty.source[..]))
   penalties
+}
+
+spec fn Score.can_penalize(self, level: Str, source: Str, amount: Int, count: Int) -> Bool {
+  @levels.rank_of(level) is some(at)
+    and amount >= 0
+    and (amount == 0 or @layers[at].has_room(Kind { source, amount }, count))
+}
+
+// Whether this score is the earlier one with just that penalty added.
+spec fn Score.is_penalized(
+  self,
+  earlier: Score,
+  level: Str,
+  source: Str,
+  amount: Int,
+  count: Int,
+) -> Bool {
+  @levels == earlier.levels
+    and @levels.rank_of(level) is some(changed)
+    and @layers[changed].has_gained(earlier.layers[changed], source, amount, count)
+    and every other, layer in @layers {
+      other == changed or identical(layer, earlier.layers[other])
+    }
+}
+
+// The error gives a true reason why the penalty can't be added.
+spec fn Score.refuses_penalty_for(
+  self,
+  error: ScoreError,
+  level: Str,
+  source: Str,
+  amount: Int,
+) -> Bool {
+  match error {
+    :unknown_level(name) => name == level and @levels.rank_of(level) is none
+    :negative_amount(given) => given == amount and amount < 0
+    :overflow(name) => name == source and @levels.rank_of(level) is not none and amount > 0
+    :different_levels => false
+  }
 }
 
 // The score has no penalties or credits at this rank or above it.
