@@ -62,7 +62,15 @@ pub fn Layer.count_of_amount(self, amount: Int) -> i128 {
 }
 
 // The amounts whose penalties and credits don't cancel out, with the largest first.
-pub fn Layer.amounts(self) -> List<Int> { @counts_by_amount.keys().sorted_by(amount => -amount) }
+pub fn Layer.amounts(self) -> List<Int> {
+  claim every amount: Int { result.has(amount) == (count_at(@counts, amount) != 0) }
+  claim every amount in result { amount > 0 }
+  claim every later in 0..result.size {
+    every earlier in 0..later { result[earlier] > result[later] }
+  }
+
+  @counts_by_amount.keys().sorted_by(amount => -amount)
+}
 
 // The largest amount that the two layers have different numbers of. If you line up each layer's
 // penalties with the worst first, it's the larger one in the first pair that differs.
@@ -187,7 +195,7 @@ pub spec fn Layer.is_sum(self, a: Layer, b: Layer, sign: Int) -> Bool {
     }
 }
 
-proof fn sums_are_within(counts: Map<Kind, Int>, amount: Int) {
+pub proof fn sums_are_within(counts: Map<Kind, Int>, amount: Int) {
   require every kind, count in counts { fits(kind, count) }
   claim is_within(total_of(counts), counts.size)
   claim is_within(count_at(counts, amount), counts.size)
