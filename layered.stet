@@ -6,7 +6,9 @@ pub module
 must not panic
 
 import ./core/label_index { LabelIndex, Place, has_label }
-import ./core/layer { Kind, Layer, Sign, count_at, is_within, sums_are_within, total_of }
+import ./core/layer {
+  Kind, Layer, Sign, count_at, is_within, same_counts_are_equal, sums_are_within, total_of,
+}
 
 part parts/levels, parts/score, parts/arithmetic, parts/order, parts/comparison, parts/flatten
 part parts/labels, parts/indexed, parts/breakdown

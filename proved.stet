@@ -1,7 +1,9 @@
 // The laws that take several calls to state. This file is only here for its proofs, and the
 // package's users can't import it.
 
-import ./layered { Levels, Score }
+import ./layered {
+  IndexedScore, Levels, Score, replacement_can_be_undone, same_penalties_are_equal,
+}
 
 // Levels that were declared alike are equal, so their scores mix.
 pub proof fn levels_are_equal_if_declared_alike(a: Levels, b: Levels) {
@@ -82,4 +84,33 @@ pub fn adding_to_both_keeps_the_order(a: Score, b: Score, extra: Score) -> Bool 
   }
 
   a_sum.is_better_than(b_sum) == a.is_better_than(b)
+}
+
+// After a replacement, those labels select exactly the fresh score.
+pub fn replacing_leaves_the_fresh_score(
+  original: IndexedScore,
+  labels: [Text],
+  fresh: Score,
+) -> Bool {
+  claim succeeds and result
+
+  var indexed = copy original
+  removed = indexed.replace(labels, fresh) catch _ { return indexed.score == original.score }
+  selected = indexed.select(labels)
+  proof replacement_can_be_undone(original.score, labels, removed, fresh, indexed.score)
+  proof same_penalties_are_equal(selected, fresh)
+  selected == fresh
+}
+
+// What a replacement took out can always be put back, which restores the original exactly.
+pub fn replacing_again_undoes_it(original: IndexedScore, labels: [Text], fresh: Score) -> Bool {
+  claim succeeds and result
+
+  var indexed = copy original
+  removed = indexed.replace(labels, fresh) catch _ { return indexed.score == original.score }
+  proof replacement_can_be_undone(original.score, labels, removed, fresh, indexed.score)
+  returned = indexed.replace(labels, removed)
+  proof same_penalties_are_equal(returned, fresh)
+  proof same_penalties_are_equal(indexed.score, original.score)
+  returned == fresh and indexed.score == original.score
 }

@@ -209,3 +209,15 @@ pub proof fn sums_are_within(counts: Map<Kind, Int>, amount: Int) {
     most,
   )
 }
+
+// A layer's sums follow from its penalties, in whatever order those were added.
+pub proof fn same_counts_are_equal(a: Layer, b: Layer) {
+  require every kind: Kind { a.count(kind) == b.count(kind) }
+  claim a == b
+
+  prove a.counts == b.counts
+
+  permutation_of_equal_maps(a.counts, b.counts)
+  prove a.total == b.total
+  prove every amount: Int { count_at(a.counts, amount) == count_at(b.counts, amount) }
+}

@@ -40,6 +40,8 @@ pub fn IndexedScore.replace(edit self, labels: [Text], fresh: Score) -> ignorabl
     identical(self, old self)
   }
 
+  // So a move can be judged without reading the rest of the score.
+  claim if succeeds { fresh.compares_like(result, @score, old @score) }
   claim if fails LabelError(error) {
     match error {
       :slash_in_label(label) => labels.has(label) and label.has('/')
@@ -62,6 +64,7 @@ pub fn IndexedScore.replace(edit self, labels: [Text], fresh: Score) -> ignorabl
   proof fresh_can_be_put_in(old @score, labels, removed, rest, fresh)
   @add_layers(fresh, 1)
   proof swap_is_a_replacement(old @score, labels, removed, rest, fresh, @score)
+  proof same_change_compares_alike(old @score, removed, rest, fresh, @score)
   removed
 }
 
@@ -237,4 +240,11 @@ pub spec fn Score.is_replacement(self, earlier: Score, labels: [Text], fresh: Sc
         earlier.count(place)
       }
   }
+}
+
+// This score wins, ties or loses against the other just as a does against b.
+spec fn Score.compares_like(self, other: Score, a: Score, b: Score) -> Bool {
+  @beats(other) == a.beats(b)
+    and other.beats(self) == b.beats(a)
+    and @ties_above(other, @layers.size) == a.ties_above(b, a.layers.size)
 }

@@ -44,3 +44,57 @@ proof fn swap_is_a_replacement(
   require fresh.is_all_under(labels), after.is_sum(rest, fresh, 1)
   claim after.is_replacement(whole, labels, fresh)
 }
+
+pub spec fn Score.has_same_penalties(self, other: Score) -> Bool {
+  @levels == other.levels and every place: Place { @count(place) == other.count(place) }
+}
+
+pub proof fn same_penalties_are_equal(a: Score, b: Score) {
+  require a.has_same_penalties(b)
+  claim a == b
+
+  prove every rank in 0..a.layers.size { a.layers[rank] == b.layers[rank] } by {
+    prove every kind: Kind {
+      a.count(Place { rank, kind }) == b.count(Place { rank, kind })
+        and a.layers[rank].count(kind) == b.layers[rank].count(kind)
+    }
+
+    same_counts_are_equal(a.layers[rank], b.layers[rank])
+  }
+}
+
+// What a replacement took out can be put back, and would restore the score.
+pub proof fn replacement_can_be_undone(
+  before: Score,
+  labels: [Text],
+  removed: Score,
+  fresh: Score,
+  after: Score,
+) {
+  require removed.is_selection(before, labels), after.is_replacement(before, labels, fresh)
+  require fresh.levels == before.levels, fresh.is_all_under(labels)
+  claim removed.is_all_under(labels), fresh.is_selection(after, labels)
+
+  prove every rank, layer in removed.layers {
+    every kind, _ in layer.counts { removed.count(Place { rank, kind }) != 0 }
+  }
+}
+
+// The two differences are the same in every total and every count, so they compare alike.
+proof fn same_change_compares_alike(
+  before: Score,
+  removed: Score,
+  rest: Score,
+  fresh: Score,
+  after: Score,
+) {
+  require rest.is_sum(before, removed, -1), after.is_sum(rest, fresh, 1)
+  claim fresh.compares_like(removed, after, before)
+
+  prove every rank in 0..before.layers.size {
+    fresh.ties_at(removed, rank) == after.ties_at(before, rank)
+      and removed.ties_at(fresh, rank) == before.ties_at(after, rank)
+      and fresh.wins_at(removed, rank) == after.wins_at(before, rank)
+      and removed.wins_at(fresh, rank) == before.wins_at(after, rank)
+  }
+}
