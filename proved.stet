@@ -2,7 +2,8 @@
 // package's users can't import it.
 
 import ./layered {
-  IndexedScore, Levels, Score, replacement_can_be_undone, same_penalties_are_equal,
+  IndexedScore, Levels, Score, next_group_is_added, next_group_fits, all_groups_are_the_whole,
+  replacement_can_be_undone, same_penalties_are_equal,
 }
 
 // Levels that were declared alike are equal, so their scores mix.
@@ -113,4 +114,24 @@ pub fn replacing_again_undoes_it(original: IndexedScore, labels: [Text], fresh: 
   proof same_penalties_are_equal(returned, fresh)
   proof same_penalties_are_equal(indexed.score, original.score)
   returned == fresh and indexed.score == original.score
+}
+
+// A breakdown's groups can be added together without overflow, and make exactly the score.
+pub fn groups_add_up_to_the_score(score: Score, position: Int) -> Bool {
+  require position >= 1
+  claim succeeds and result
+
+  groups = score.break_down(position)
+  var sum = Score(score.levels)
+  for at, group in groups {
+    invariant sum.is_part_in(groups[..at], score, position)
+
+    spec before = sum
+    proof next_group_fits(score, position, groups, at, sum)
+    sum.add(group.score)
+    proof next_group_is_added(score, position, groups, at, before, sum)
+  }
+
+  proof all_groups_are_the_whole(score, position, groups, sum)
+  sum == score
 }
