@@ -215,9 +215,6 @@ pub proof fn same_counts_are_equal(a: Layer, b: Layer) {
   require every kind: Kind { a.count(kind) == b.count(kind) }
   claim a == b
 
-  prove a.counts == b.counts
-
   permutation_of_equal_maps(a.counts, b.counts)
-  prove a.total == b.total
   prove every amount: Int { count_at(a.counts, amount) == count_at(b.counts, amount) }
 }

@@ -49,6 +49,7 @@ fn Score.add_signed(edit self, other: Score, sign: Sign) fails ScoreError {
 
   // Every level is checked before any is changed, so that a refusal changes nothing.
   for rank, layer in other.layers {
+    // The levels above all have room.
     invariant every done in 0..rank { @layers[done].can_add(other.layers[done], sign) }
 
     if @layers[rank].find_overflow(layer, sign) is some(source) { fail :overflow(source) }

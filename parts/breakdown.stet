@@ -54,8 +54,6 @@ fn sort_groups(take groups: List<Group>) -> List<Group> {
     every earlier in 0..later { keyed[earlier].group.comes_before(keyed[later].group) }
   } by {
     prove keyed[earlier].group.name != keyed[later].group.name
-    prove keyed[earlier].group.score.levels == keyed[later].group.score.levels
-    prove not keyed[later].is_before(keyed[earlier])
     keys_order_groups(keyed[earlier], keyed[later])
   }
 

@@ -57,7 +57,6 @@ pub fn IndexedScore.replace(edit self, labels: [Text], fresh: Score) -> ignorabl
 
   // Taking out comes first, so each fresh penalty lands on a count of zero and can't overflow.
   removed = @with_any(wanted)
-  prove removed.is_selection(@score, labels)
   proof selection_can_be_taken_out(@score, labels, removed)
   @add_layers(removed, -1)
   spec rest = @score

@@ -48,10 +48,6 @@ pub proof fn next_group_is_added(
   require before.is_part_in(groups[..at], whole, position),
     after.is_sum(before, groups[at].score, 1)
   claim after.is_part_in(groups[..at + 1], whole, position)
-
-  prove every place: Place {
-    after.count(place) == before.count(place) + groups[at].score.count(place)
-  }
 }
 
 pub proof fn all_groups_are_the_whole(
