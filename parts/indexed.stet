@@ -223,14 +223,14 @@ spec fn is_index_of(index: LabelIndex, score: Score) -> Bool {
 }
 
 // This score has those of the whole one's penalties that have any of the labels, and no others.
-pub spec fn Score.is_selection(self, whole: Score, labels: [Text]) -> Bool {
+spec fn Score.is_selection(self, whole: Score, labels: [Text]) -> Bool {
   @levels == whole.levels and every place: Place {
     @count(place) == if has_any_label(place.kind.source, labels) { whole.count(place) } else { 0 }
   }
 }
 
 // This score has the fresh one's penalties under the labels, and the earlier one's elsewhere.
-pub spec fn Score.is_replacement(self, earlier: Score, labels: [Text], fresh: Score) -> Bool {
+spec fn Score.is_replacement(self, earlier: Score, labels: [Text], fresh: Score) -> Bool {
   @levels == earlier.levels and every place: Place {
     @count(place)
       == if has_any_label(place.kind.source, labels) {

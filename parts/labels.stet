@@ -68,16 +68,16 @@ fn Score.find_stray_source(self, labels: Set<Text>) -> Text? {
   none
 }
 
-pub spec fn are_labels(labels: [Text]) -> Bool {
+spec fn are_labels(labels: [Text]) -> Bool {
   every label in labels { not label.has('/') }
 }
 
-pub spec fn has_any_label(source: Str, labels: [Text]) -> Bool {
+spec fn has_any_label(source: Str, labels: [Text]) -> Bool {
   any label in labels { has_label(source, label) }
 }
 
 // Each of the score's sources has one of the labels.
-pub spec fn Score.is_all_under(self, labels: [Text]) -> Bool {
+spec fn Score.is_all_under(self, labels: [Text]) -> Bool {
   every layer in @layers {
     every kind, _ in layer.counts { has_any_label(kind.source, labels) }
   }

@@ -7,7 +7,7 @@ spec fn count_in(scores: Map<Text, Score>, name: Str, place: Place) -> Int {
 }
 
 // This score has just those of the whole one's penalties that go under the groups' names.
-pub spec fn Score.is_part_in(self, groups: [Group], whole: Score, position: Position) -> Bool {
+internal spec fn Score.is_part_in(self, groups: [Group], whole: Score, position: Position) -> Bool {
   @levels == whole.levels and every place: Place {
     @count(place)
       == if any group in groups { group.name == group_of(place.kind.source, position) } {
@@ -18,7 +18,7 @@ pub spec fn Score.is_part_in(self, groups: [Group], whole: Score, position: Posi
   }
 }
 
-pub proof fn next_group_fits(
+internal proof fn next_group_fits(
   whole: Score,
   position: Position,
   groups: [Group],
@@ -36,7 +36,7 @@ pub proof fn next_group_fits(
   }
 }
 
-pub proof fn next_group_is_added(
+internal proof fn next_group_is_added(
   whole: Score,
   position: Position,
   groups: [Group],
@@ -50,7 +50,7 @@ pub proof fn next_group_is_added(
   claim after.is_part_in(groups[..at + 1], whole, position)
 }
 
-pub proof fn all_groups_are_the_whole(
+internal proof fn all_groups_are_the_whole(
   whole: Score,
   position: Position,
   groups: [Group],

@@ -45,11 +45,11 @@ proof fn swap_is_a_replacement(
   claim after.is_replacement(whole, labels, fresh)
 }
 
-pub spec fn Score.has_same_penalties(self, other: Score) -> Bool {
+internal spec fn Score.has_same_penalties(self, other: Score) -> Bool {
   @levels == other.levels and every place: Place { @count(place) == other.count(place) }
 }
 
-pub proof fn same_penalties_are_equal(a: Score, b: Score) {
+internal proof fn same_penalties_are_equal(a: Score, b: Score) {
   require a.has_same_penalties(b)
   claim a == b
 
@@ -64,7 +64,7 @@ pub proof fn same_penalties_are_equal(a: Score, b: Score) {
 }
 
 // What a replacement took out can be put back, and would restore the score.
-pub proof fn replacement_can_be_undone(
+internal proof fn replacement_can_be_undone(
   before: Score,
   labels: [Text],
   removed: Score,
