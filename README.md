@@ -4,7 +4,7 @@ Scores with ranked levels, for planners in which one broken requirement has to c
 Add it to your project with `stet add PATH/TO/THIS/FOLDER plan/layered`, and then:
 
 ```stet
-import plan/layered { Flattener, Level, Levels, Score }
+import plan/layered { Flattener, IndexedScore, Level, Levels, Score }
 
 fn main() {
   // The most important level comes first.
@@ -23,6 +23,19 @@ fn main() {
   // true
   Console.print("{even.plus(uneven).minus(uneven) == even}")
 
+  // A source's labels are the pieces of its name between slashes. To score a move, score just the
+  // people that it touched, and replace all that they had.
+  var plan = IndexedScore(Score(levels))
+  plan.penalize("overtime", "load/Ann", 6)
+  plan.penalize("wishes", "late/Bob/sun", 5)
+
+  var fresh = Score(levels)
+  fresh.penalize("overtime", "load/Ann", 4)
+  removed = plan.replace(["Ann"], fresh)
+  if not fresh.is_better_than(removed) { plan.replace(["Ann"], removed) }
+  // Ann, Bob
+  Console.print(plan.score.break_down(2).map(group => group.name).join(", "))
+
   // To get one integer for another tool, make every level a bounded sum.
   bounded = Levels([Level.bounded("rules", max: 9), Level.bounded("wishes", max: 999)])
   var score = Score(bounded)
@@ -33,7 +46,7 @@ fn main() {
 }
 ```
 
-demo/main.stet is a small planner that improves a rota one move at a time.
+demo/main.stet is a small planner that improves a rota one move at a time, and then shows what's left by rule and by nurse.
 
 ## The calls
 | Call | What it does |
@@ -58,6 +71,23 @@ Scores only mix if their levels are equal. `==` compares sources too, so two sco
 
 `penalize`, `add` and `subtract` take time for what changes, and not for what's already in the score, though the last two also take a step for each level. `is_better_than` takes a step for each summed level, and for each distinct amount on a worst-first one. `compare` also reads all of the deciding level's penalties. A score keeps the room that it needed at its largest, and copying it, as `plus` and `minus` may, takes time for that room.
 
+## Labels
+A source's labels are the pieces of its name between slashes, so `rest/Ann/mon` has three and `budget` has one. Empty pieces count, and labels match exactly and whole. Here "penalties" includes credits.
+
+| Call | What it does |
+|-|-|
+| `IndexedScore(score)` | Prepares a score for `select` and `replace`. It has its own `penalize`, `add` and `subtract`. For anything else, including `==`, use its `score`. |
+| `select(labels)` | Returns a score with just the penalties whose source has any of the labels, in any position. |
+| `replace(labels, fresh)` | Takes out all that the labels select, puts the fresh score's penalties in, and returns what it took out. Replacing again with that undoes it. It fails if the levels differ, or if a fresh source has none of the labels, but never for overflow. |
+| `break_down(position)` | Groups any score's penalties by the label at that position, counted from 1, and lists each group's `name` and `score`. A source with too few labels goes under its whole name. The worst group is first, and ties are in order of name. |
+| `compare_by(other, position)` | Like `compare`, but the reason's `sources` has one share for each of those groups. |
+
+The last four fail with a `LabelError`, and refuse a label that contains a slash or a position below 1.
+
+The fresh score has to have everything that still applies under those labels. Replacing Ann takes out `clash/Ann/Bob` too, and a nurse named `rest` would select every `rest/…` source.
+
+Preparing a score reads all of it, so do that once. After that, `select` and `replace` take time for the labels given and the penalties concerned, and a step for each level. The index keeps a copy of a penalty's source under each of its labels, so names with thousands of labels are slow. A plain `Score` has no index, and pays nothing for it. Each group of a breakdown is a score, and takes room for every level.
+
 ## What's proved
 - Levels are accepted, in the order given, unless two share a name or one's min is above its max. A refusal names a level that has that fault. Levels that were declared alike are equal.
 - The better score is the one that wins at the first level where the two don't tie. A summed level goes by its total. A worst-first one goes by the first pair that differs when each side's penalties are lined up with the worst first.
@@ -68,15 +98,21 @@ Scores only mix if their levels are equal. `==` compares sources too, so two sco
 - `penalties` lists every penalty and credit in the score once, with its level, source, amount and count, in the order above, and lists nothing else. `total` is the exact sum of a level's penalties.
 - A comparison names the deciding level, and just the sources whose shares differ there, once each, with the right numbers and the most to blame first. Their differences add up to the whole difference in what was measured.
 - A score that refuses a call gives a reason that's true. It names the level that's unknown, the amount that's negative, or a source whose penalties would overflow.
+- A prepared score starts as the score that it was given, and its `penalize`, `add` and `subtract` do just what a plain score's do. After any of those, `select` gives exactly the penalties that have one of the labels. It's refused only for a label with a slash, which it names.
+- `replace` returns what the labels selected. They then select exactly the fresh score, and every other penalty is untouched. Replacing again with what it returned always succeeds, and restores the score exactly. It's refused just for a slash, different levels or a fresh source with none of the labels, gives a true reason, and then changes nothing.
+- The fresh score wins, ties or loses against the one that was taken out just as the whole score after the replacement does against the one before.
+- A breakdown has one group for each name, with just the penalties that go under it. None is empty, the worst is first, and ties are in order of name. Adding them up always succeeds, and gives exactly the score.
+- `compare_by` does all that's said of a comparison above, with groups in place of sources. It and `break_down` are refused just for a position below 1 or, in comparing, different levels.
 - A flattener flattens every score within its bounds, stays within its limit, and preserves every win and every tie. Making one is refused only if a level isn't a bounded sum, or if a weight or the sum from some level down could pass the limit. A refusal names a level that has that fault, and `flatten` names one whose total is out of bounds.
 - Nothing in the package overflows or panics, as long as memory lasts. A flattener's `limit` has to be above zero, and passing one that isn't panics at your call.
 
-The proofs rely on Stet's own lists, maps and sorting working as its library says. They start from the `Level` records, and stop at the values that the calls return, before anything is printed.
+The proofs rely on Stet's own lists, maps, sets, sorting and splitting of text working as its library says. They start from the `Level` records, and stop at the values that the calls return, before anything is printed.
 
 ## What's only tested
 - The printed text of each comparison and each error.
 - That `Level.summed`, `Level.bounded` and `Level.worst_first` make the levels that they say, and the defaults for `min`, `count` and `limit`.
-- That each call copes with 200,000 levels, sources or amounts.
+- That each call copes with 200,000 levels, sources or amounts, and that selecting and replacing stay quick among 200,000 sources. Nothing about speed is proved.
+- Which error comes first, when a call on labels has several faults, and that the index forgets labels that are out of use.
 - The demo, and the example above, which test/new-user.sh runs in a new project.
 
-The tests also compare the package with a plain model, in case the code and a claim share a mistake. That covers penalizing, adding, subtracting, listing and comparing, on up to five levels of any kinds, with amounts and counts up to `Int.max_value()`.
+The tests also compare the package with a plain model, in case the code and a claim share a mistake. That covers penalizing, adding, subtracting, listing, comparing, selecting, replacing and grouping, on up to five levels of any kinds, with amounts and counts up to `Int.max_value()`.

@@ -125,6 +125,15 @@ test "grouping copes with many groups beside one that has many amounts" {
   expect score.compare_by(ward([]), 2) is :worse(reason) and reason.sources.size == many / 4
 }
 
+test "selecting and replacing cope with one source that has many amounts" {
+  var score = ward([])
+  for amount in 1..=many { score.penalize("hours", "load/Ann", amount) }
+
+  var indexed = IndexedScore(score)
+  expect indexed.select(["Ann"]) == score
+  expect indexed.replace(["load"], ward([])) == score
+}
+
 test "the calls on labels cope with many levels" {
   levels = Levels(List.filled_by(many, rank => Level.worst_first("level {rank}")))
   var score = Score(levels)
