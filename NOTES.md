@@ -1,7 +1,7 @@
 # Notes
 
 ## Open questions about the spec
-None.
+- Is it enough that only the top level can overshoot? The ticket says "wherever it can", and a lower level can't without breaking rules 1 and 5. With rules (0 to 9), overtime (0 to 99) and wishes (0 to 999), totals 0, 150, 0 would flatten to 150000, and the worse 1, 0, 0 to 100000. So a first plan with 150 of overtime still gets no number. Giving it one would take an exception to those rules.
 
 ## Rules that must always hold
 1. No gain at a lower level ever makes up for a loss at a higher one.
@@ -29,6 +29,9 @@ None.
 - A score is never flattened in part. Flattening is refused unless every level is summed and bounded.
 - The flattening limit covers the flattened number, each weight, and the sum from each level down. So a level with a max of 0 above one with a max of `Int.max_value()` is refused for its weight. It doesn't cover one total times its weight, which can pass it if some level's bounds leave out zero.
 - The flattening limit applies on both sides of zero, so `Int.min_value()` is never a flattened score.
+- A flattener that accepts overshoot is made or refused just as an ordinary one is, with the same weights and limit. A score within its bounds gets the same number from either.
+- Such a flattener also takes a top-level total that's above its max or below its min, unclipped, if the flattened number is no further from zero than the limit. Every lower total has to be within its bounds.
+- A score that's refused for its totals fails with `:out_of_bounds`, which names the lowest level that's out of bounds. That includes an overshoot that passes the limit.
 
 ### Labels
 Here "penalties" includes credits.
