@@ -24,17 +24,23 @@ pub type Flattener {
   pub readonly levels: Levels,
   pub readonly weights: List<Int>,
   pub readonly limit: Limit,
+  pub readonly accepts_overshoot: Bool,
 } where weights.size == levels.ranked.size
   claim can_flatten(@levels.ranked, @limit)
   claim every rank, weight in @weights { weight == weight_at(@levels.ranked, rank) }
 
 // Fails unless every score within the bounds can be flattened, so a search can't overflow later.
 // For a tool that holds numbers as 64-bit floats, pass a limit of 1 << 53.
-pub fn Flattener.new(levels: Levels, limit: Limit = Int.max_value()) -> Flattener
-    fails FlattenError {
+// With accept_overshoot, the top level's total may be out of bounds, as far as the limit allows.
+pub fn Flattener.new(
+  levels: Levels,
+  limit: Limit = Int.max_value(),
+  accept_overshoot: Bool = false,
+) -> Flattener fails FlattenError {
   claim never panics
   claim succeeds == can_flatten(levels.ranked, limit)
   claim if succeeds { result.levels == levels and result.limit == limit }
+  claim if succeeds { result.accepts_overshoot == accept_overshoot }
   claim if fails FlattenError(error) {
     any rank, level in levels.ranked {
       if level.rule is :summed(some(_)) {
@@ -64,13 +70,13 @@ pub fn Flattener.new(levels: Levels, limit: Limit = Int.max_value()) -> Flattene
     weights[rank] = Int(weight)
   }
 
-  Flattener { levels, weights, limit }
+  Flattener { levels, weights, limit, accepts_overshoot: accept_overshoot }
 }
 
 // The better score gets the smaller number, and scores that tie get the same one.
 pub fn Flattener.flatten(self, score: Score) -> Int fails FlattenError {
   claim never panics
-  claim succeeds == (score.levels == @levels and score.is_in_bounds())
+  claim succeeds == @accepts(score)
   claim if succeeds {
     result == flat_from(score, 0) and -@limit <= result <= @limit
   }
@@ -90,7 +96,15 @@ pub fn Flattener.flatten(self, score: Score) -> Int fails FlattenError {
     invariant least_from(@levels.ranked, rank) <= flat <= greatest_from(@levels.ranked, rank)
 
     total = score.layers[rank].total
-    if not level.allows(total) { fail :out_of_bounds(level.name) }
+    if not level.allows(total) {
+      // Only the top level has room to overshoot. A lower one would spill into the level above it,
+      // and could give the better of two scores the larger number.
+      if rank == 0 and @accepts_overshoot {
+        if add_within_limit(flat, @weights[rank], total, @limit) is some(sum) { return sum }
+      }
+
+      fail :out_of_bounds(level.name)
+    }
 
     prove fits_from(@levels.ranked, rank, @limit)
     prove least_from(@levels.ranked, rank)
@@ -102,13 +116,33 @@ pub fn Flattener.flatten(self, score: Score) -> Int fails FlattenError {
   flat
 }
 
+// Adds weight * total to the sum of the levels below, unless that passes the limit. A total can be
+// larger than an Int, so even an i128 may not hold the product.
+fn add_within_limit(below: Int, weight: Int, total: i128, limit: Limit) -> Int? {
+  product = try total.checked_mul(weight)
+  sum = try product.checked_add(below)
+  if -limit <= sum <= limit { Int(sum) } else { none }
+}
+
 fn Level.allows(self, total: i128) -> Bool {
   @rule is :summed(some(bounds)) and bounds.min <= total <= bounds.max
+}
+
+// The scores that get a number.
+pub spec fn Flattener.accepts(self, score: Score) -> Bool {
+  may_overshoot =
+    @accepts_overshoot and score.is_in_bounds_from(1) and -@limit <= flat_from(score, 0) <= @limit
+  score.levels == @levels and (score.is_in_bounds() or may_overshoot)
 }
 
 // Every level is a bounded sum, and the score's total there is within its bounds.
 pub spec fn Score.is_in_bounds(self) -> Bool {
   every rank, level in @levels.ranked { is_within_bounds(level, @layers[rank]) }
+}
+
+// The same, for the levels from one rank down.
+spec fn Score.is_in_bounds_from(self, first: Int) -> Bool {
+  every rank, level in @levels.ranked { rank < first or is_within_bounds(level, @layers[rank]) }
 }
 
 spec fn is_within_bounds(level: Level, layer: Layer) -> Bool {
