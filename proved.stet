@@ -2,8 +2,8 @@
 // package's users can't import it.
 
 import ./layered {
-  IndexedScore, Levels, Score, next_group_is_added, next_group_fits, all_groups_are_the_whole,
-  replacement_can_be_undone, same_penalties_are_equal,
+  Flattener, IndexedScore, Levels, Score, next_group_is_added, next_group_fits,
+  all_groups_are_the_whole, replacement_can_be_undone, same_penalties_are_equal,
 }
 
 // Levels that were declared alike are equal, so their scores mix.
@@ -85,6 +85,13 @@ pub fn adding_to_both_keeps_the_order(a: Score, b: Score, extra: Score) -> Bool 
   }
 
   a_sum.is_better_than(b_sum) == a.is_better_than(b)
+}
+
+// Asking for overshoot changes neither the weights nor the number of a score within its bounds.
+pub proof fn flatteners_agree_within_bounds(a: Flattener, b: Flattener, score: Score) {
+  require a.levels == score.levels, b.levels == score.levels
+  claim a.weights == b.weights
+  claim if score.is_in_bounds() { a.flatten(score) == b.flatten(score) }
 }
 
 // After a replacement, those labels select exactly the fresh score.

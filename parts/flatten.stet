@@ -84,7 +84,9 @@ pub fn Flattener.flatten(self, score: Score) -> Int fails FlattenError {
   claim if score.levels != @levels { fails :different_levels }
   claim if score.levels == @levels and fails FlattenError(error) {
     any rank, level in @levels.ranked {
-      error == :out_of_bounds(level.name) and not is_within_bounds(level, score.layers[rank])
+      error == :out_of_bounds(level.name)
+        and not is_within_bounds(level, score.layers[rank])
+        and score.is_in_bounds_from(rank + 1)
     }
   }
 

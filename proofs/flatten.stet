@@ -3,10 +3,9 @@
 part of layered
 
 // Of two scores that are flattened, the better gets the smaller number, and only a tie gets the
-// same one.
+// same one. That includes scores that overshoot.
 pub proof fn flattening_preserves_comparisons(flattener: Flattener, a: Score, b: Score) {
-  require a.levels == flattener.levels, b.levels == flattener.levels
-  require a.is_in_bounds(), b.is_in_bounds()
+  require flattener.accepts(a), flattener.accepts(b)
   claim (flattener.flatten(a) < flattener.flatten(b)) == a.is_better_than(b)
   claim (flattener.flatten(a) == flattener.flatten(b)) == (a.compare(b) is :tie)
 
@@ -15,7 +14,8 @@ pub proof fn flattening_preserves_comparisons(flattener: Flattener, a: Score, b:
 
 // If the scores tie above a rank, then the sums from that rank down compare as the scores do.
 proof fn keeps_order_from(a: Score, b: Score, rank: Int) {
-  require a.levels == b.levels, a.is_in_bounds(), b.is_in_bounds()
+  require a.levels == b.levels, a.is_in_bounds_from(1), b.is_in_bounds_from(1)
+  require every level in a.levels.ranked { level.rule is :summed(_) }
   require 0 <= rank <= a.layers.size, a.ties_above(b, rank)
   claim (flat_from(a, rank) < flat_from(b, rank)) == a.beats(b)
   claim (flat_from(a, rank) == flat_from(b, rank)) == a.ties_above(b, a.layers.size)
@@ -34,7 +34,7 @@ proof fn keeps_order_from(a: Score, b: Score, rank: Int) {
 }
 
 proof fn stays_in_range(score: Score, rank: Int) {
-  require score.is_in_bounds(), 0 <= rank <= score.layers.size
+  require score.is_in_bounds_from(rank), 0 <= rank <= score.layers.size
   claim least_from(score.levels.ranked, rank) <= flat_from(score, rank)
   claim flat_from(score, rank) <= greatest_from(score.levels.ranked, rank)
   decreases score.layers.size - rank
