@@ -27,7 +27,7 @@
 ### Flattening
 - Bounds limit only a score's flattening. A score that's out of bounds can still be added to and compared.
 - A score is never flattened in part. Flattening is refused unless every level is summed and bounded.
-- The flattening limit covers the flattened number, each weight, and the sum from each level down. So a level with a max of 0 above one with a max of `Int.max_value()` is refused for its weight. It doesn't cover one total times its weight, which can pass it if some level's bounds leave out zero.
+- The flattening limit covers the flattened number, each weight, and the sum from each level down. So a level with a max of 0 above one with a max of `Int.max_value()` is refused for its weight. It doesn't cover one total times its weight, which can pass it if some level's bounds leave out zero, or if the top total overshoots.
 - The flattening limit applies on both sides of zero, so `Int.min_value()` is never a flattened score.
 - A flattener that accepts overshoot is made or refused just as an ordinary one is, with the same weights and limit. A score within its bounds gets the same number from either.
 - Such a flattener also takes a top-level total that's above its max or below its min, unclipped, if the flattened number is no further from zero than the limit. Every lower total has to be within its bounds.

@@ -43,6 +43,11 @@ fn main() {
   score.penalize("wishes", "late start", 35)
   // 2035
   Console.print("{Flattener(bounded).flatten(score)}")
+
+  // A first plan may break more rules than the bounds allow for.
+  score.penalize("rules", "no rest", 86)
+  // 88035
+  Console.print("{Flattener(bounded, accept_overshoot: true).flatten(score)}")
 }
 ```
 
@@ -60,8 +65,8 @@ demo/main.stet is a small planner that improves a rota one move at a time, and t
 | `total(level)`, `penalties()` | Gives a level's exact total as an i128, or lists every penalty with its source, by level, then largest amount, then source. |
 | `is_better_than(other)` | Says whether this score wins. |
 | `compare(other)` | Returns `:better(reason)`, `:tie` or `:worse(reason)`. The reason has the deciding `level`, what was measured there, and the `sources` whose shares of that differ, with the most to blame first. |
-| `Flattener(levels, limit = Int.max_value())` | Works out the levels' `weights`. It fails if a level isn't a bounded sum, or if a weight, a flattened score or its part from some level down could be further from zero than the limit. Pass `1 << 53` for a tool that uses floats. |
-| `flatten(score)` | Adds up each total times its weight, so the better score gets the smaller number. It fails for a score outside the bounds. |
+| `Flattener(levels, limit = Int.max_value(), accept_overshoot = false)` | Works out the levels' `weights`. It fails if a level isn't a bounded sum, or if a weight, a flattened score or its part from some level down could be further from zero than the limit. Pass `1 << 53` for a tool that uses floats. |
+| `flatten(score)` | Adds up each total times its weight, so the better score gets the smaller number. It fails for a score outside the bounds, except as [Overshoot](#overshoot) says. |
 
 If a tool takes the `weights` and does the multiplying itself, give every level bounds that include zero. Otherwise one total times its weight can pass the limit even though the flattened score doesn't, and the tool may overflow, or round a win to a tie.
 
@@ -70,6 +75,15 @@ Subtracting a penalty that isn't there leaves a *credit*, which is that penalty 
 Scores only mix if their levels are equal. `==` compares sources too, so two scores can tie without being equal. Penalties with the same level, source and amount have to add up to at most `Int.max_value()`, as do credits, and a change that would pass that fails.
 
 `penalize`, `add` and `subtract` take time for what changes, and not for what's already in the score, though the last two also take a step for each level. `is_better_than` takes a step for each summed level, and for each distinct amount on a worst-first one. `compare` also reads all of the deciding level's penalties. A score keeps the room that it needed at its largest, and copying it, as `plus` and `minus` may, takes time for that room.
+
+## Overshoot
+A search often starts from a plan that's worse than the bounds allow for. `Flattener(levels, accept_overshoot: true)` also flattens a score whose total on the **top level** is above its max or below its min. It has the same weights and limit as an ordinary flattener, and totals aren't clipped, so 80 broken rules still beat 88.
+
+It fails with `:out_of_bounds`, naming the lowest level that's out of bounds, in two cases:
+- The number would be further from zero than the limit.
+- A lower level's total is out of bounds. In the example above, 1500 on wishes would flatten to 1500, and so look worse than one broken rule at 1000. So give the lower levels bounds that are wide enough for a poor plan.
+
+With overshoot, the top total times its weight can pass the limit even though the flattened score doesn't, whatever the bounds are. So give a tool the number from `flatten`, and don't leave the multiplying to it.
 
 ## Labels
 A source's labels are the pieces of its name between slashes, so `rest/Ann/mon` has three and `budget` has one. Empty pieces count, and labels match exactly and whole. Here "penalties" includes credits.
@@ -103,16 +117,18 @@ Preparing a score reads all of it, so do that once. After that, `select` and `re
 - The fresh score wins, ties or loses against the one that was taken out just as the whole score after the replacement does against the one before.
 - A breakdown has one group for each name, with just the penalties that go under it. None is empty, the worst is first, and ties are in order of name. Adding them up always succeeds, and gives exactly the score.
 - `compare_by` does all that's said of a comparison above, with groups in place of sources. It and `break_down` are refused just for a position below 1 or, in comparing, different levels.
-- A flattener flattens every score within its bounds, stays within its limit, and preserves every win and every tie. Making one is refused only if a level isn't a bounded sum, or if a weight or the sum from some level down could pass the limit. A refusal names a level that has that fault, and `flatten` names one whose total is out of bounds.
+- A flattener flattens every score within its bounds, stays within its limit, and preserves every win and every tie. Making one is refused only if a level isn't a bounded sum, or if a weight or the sum from some level down could pass the limit. A refusal names a level that has that fault, and `flatten` names the lowest whose total is out of bounds.
+- All of that holds for a flattener that accepts overshoot, however large the totals are. It has the same weights as an ordinary one, and gives a score within the bounds the same number. It takes any other score with its levels just when only the top total is out of bounds and the number is within the limit. That number is each total times its weight, added up. An ordinary flattener takes no such score.
 - Nothing in the package overflows or panics, as long as memory lasts. A flattener's `limit` has to be above zero, and passing one that isn't panics at your call.
 
 The proofs rely on Stet's own lists, maps, sets, sorting and splitting of text working as its library says. They start from the `Level` records, and stop at the values that the calls return, before anything is printed.
 
 ## What's only tested
 - The printed text of each comparison and each error.
-- That `Level.summed`, `Level.bounded` and `Level.worst_first` make the levels that they say, and the defaults for `min`, `count` and `limit`.
+- That `Level.summed`, `Level.bounded` and `Level.worst_first` make the levels that they say, and the defaults for `min`, `count`, `limit` and `accept_overshoot`.
 - That each call copes with 200,000 levels, sources or amounts, and that selecting and replacing stay quick among 200,000 sources. Nothing about speed is proved.
 - Which error comes first, when a call on labels has several faults, and that the index forgets labels that are out of use.
+- That no more overshoot could be accepted, since every number within the limit already belongs to a score.
 - The demo, and the example above, which test/new-user.sh runs in a new project.
 
 The tests also compare the package with a plain model, in case the code and a claim share a mistake. That covers penalizing, adding, subtracting, listing, comparing, selecting, replacing and grouping, on up to five levels of any kinds, with amounts and counts up to `Int.max_value()`.

@@ -36,6 +36,17 @@ test "every call copes with many levels" {
   expect Flattener(levels).flatten(Score(levels)) == 0
 }
 
+test "an overshoot from many sources is flattened above many levels" {
+  levels = Levels(List.filled_by(many, rank => Level.bounded("rule {rank}", max: 0)))
+  flattener = Flattener(levels, accept_overshoot: true)
+  var score = Score(levels)
+  for nurse in 0..many { score.penalize("rule 0", "nurse {nurse}", 1) }
+  expect flattener.flatten(score) == many
+
+  for nurse in 0..many { score.penalize("rule 0", "nurse {nurse}", Int.max_value()) }
+  expect flattener.flatten(score) fails :out_of_bounds("rule 0")
+}
+
 test "every call copes with many sources" {
   penalties = List.filled_by(many, at => {
     Penalty { level: "hours", source: "nurse {at.zero_pad(6)}", amount: 8, count: 1 }
