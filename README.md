@@ -103,30 +103,44 @@ The fresh score has to have everything that still applies under those labels. Re
 Preparing a score reads all of it, so do that once. After that, `select` and `replace` take time for the labels given and the penalties concerned, and a step for each level. The index keeps a copy of a penalty's source under each of its labels, so names with thousands of labels are slow. A plain `Score` has no index, and pays nothing for it. Each group of a breakdown is a score, and takes room for every level.
 
 ## What's proved
+**Levels and order**
 - Levels are accepted, in the order given, unless two share a name or one's min is above its max. A refusal names a level that has that fault. Levels that were declared alike are equal.
-- The better score is the one that wins at the first level where the two don't tie. A summed level goes by its total. A worst-first one goes by the first pair that differs when each side's penalties are lined up with the worst first.
+- The better score is the one that wins at the first level where the two don't tie. A summed level goes by its total. On a worst-first level, each side's penalties are lined up with the worst first, and the first pair that differs decides. A source's penalties stay separate there, so Ann's 4, 4, 4 beats her 5.
 - A score that gets one more penalty is worse for it, whatever is then gained at lower levels.
 - The order never goes in a circle, even through ties, and adding the same score to two others doesn't change which is better.
+- A comparison names the deciding level, and gives what each score measures there. That's the total on a summed level. On a worst-first level, it's the number of penalties of the one amount that decided.
+- It also names just the sources whose shares of that measure differ, once each, with the right numbers and the most to blame first. Their differences add up to the whole difference. So on a worst-first level, a source that differs only in other amounts isn't named, even if those are larger.
+
+**Changing and reading a score**
 - `penalize` adds just the penalty that it's given. It's refused only for an unknown level, a negative amount or an overflow.
-- A score that could be added can be subtracted again, which restores the original exactly, and the same holds the other way round. Adding and subtracting are refused only for different levels or an overflow, and a refused change leaves the score as it was.
-- `penalties` lists every penalty and credit in the score once, with its level, source, amount and count, in the order above, and lists nothing else. `total` is the exact sum of a level's penalties.
-- A comparison names the deciding level, and just the sources whose shares differ there, once each, with the right numbers and the most to blame first. Their differences add up to the whole difference in what was measured.
-- A score that refuses a call gives a reason that's true. It names the level that's unknown, the amount that's negative, or a source whose penalties would overflow.
-- A prepared score starts as the score that it was given, and its `penalize`, `add` and `subtract` do just what a plain score's do. After any of those, `select` gives exactly the penalties that have one of the labels. It's refused only for a label with a slash, which it names.
-- `replace` returns what the labels selected. They then select exactly the fresh score, and every other penalty is untouched. Replacing again with what it returned always succeeds, and restores the score exactly. It's refused just for a slash, different levels or a fresh source with none of the labels, gives a true reason, and then changes nothing.
+- A score that could be added can be subtracted again, which restores the original exactly, and the same holds the other way round. Adding and subtracting are refused only for different levels or an overflow.
+- A refused change leaves the score as it was, and gives a true reason. The error names the level that's unknown, the amount that's negative, or a source whose penalties would overflow.
+- `penalties` lists every penalty and credit in the score once, and nothing else. They're in order of level, then largest amount, then source. `total` is the exact sum of a level's penalties, less its credits, and is refused only for an unknown level.
+
+**Labels**
+- An `IndexedScore` starts as the score that it was given, and its `penalize`, `add` and `subtract` do just what a plain score's do.
+- After any changes, `select` gives exactly the penalties that have one of the labels. It's refused only for a label with a slash, which it names.
+- `replace` returns what the labels selected. They then select exactly the fresh score, and every other penalty is untouched. Replacing again with what it returned always succeeds, and restores the score exactly.
+- `replace` is refused just for a slash in a label, different levels or a fresh source with none of the labels. It then gives a true reason, and changes nothing.
 - The fresh score wins, ties or loses against the one that was taken out just as the whole score after the replacement does against the one before.
 - A breakdown has one group for each name, with just the penalties that go under it. None is empty, the worst is first, and ties are in order of name. Adding them up always succeeds, and gives exactly the score.
-- `compare_by` does all that's said of a comparison above, with groups in place of sources. It and `break_down` are refused just for a position below 1 or, in comparing, different levels.
-- A flattener flattens every score within its bounds, stays within its limit, and preserves every win and every tie. Making one is refused only if a level isn't a bounded sum, or if a weight or the sum from some level down could pass the limit. A refusal names a level that has that fault, and `flatten` names the lowest whose total is out of bounds.
-- All of that holds for a flattener that accepts overshoot, however large the totals are. It has the same weights as an ordinary one, and gives a score within the bounds the same number. It takes any other score with its levels just when only the top total is out of bounds and the number is within the limit. That number is each total times its weight, added up. An ordinary flattener takes no such score.
-- Nothing in the package overflows or panics, as long as memory lasts. A flattener's `limit` has to be above zero, and passing one that isn't panics at your call.
+- `compare_by` follows the rules for a comparison above, with groups in place of sources. It and `break_down` are refused just for a position below 1 or, in comparing, different levels.
 
-The proofs rely on Stet's own lists, maps, sets, sorting and splitting of text working as its library says. They start from the `Level` records, and stop at the values that the calls return, before anything is printed.
+**Flattening**
+- Making a flattener is refused only if a level isn't a bounded sum, or if a weight or the sum from some level down could pass the limit. A refusal names a level that has that fault. Asking for overshoot changes neither that nor the weights.
+- A score with the flattener's levels always gets a number if it's within the bounds, and gets the same one with or without overshoot.
+- A score outside the bounds gets a number just when overshoot was asked for, only its top total is out of bounds, and the number is within the limit. Otherwise the error names the lowest level that's out of bounds.
+- Every number from `flatten` is each total times its weight, added up. It's never further from zero than the limit, however large the totals are.
+- Of two scores that get numbers, the better gets the smaller one, and only a tie gets the same one.
+
+Nothing in the package overflows or panics, as long as memory lasts. A flattener's `limit` has to be above zero, and passing one that isn't panics at your call.
+
+The proofs rely on Stet's own lists, maps, sets, sorting and splitting of text working as its library says. They start from the `Level` records, and stop at the values that the calls return. So they don't cover printing, or what another tool does with the `weights`.
 
 ## What's only tested
 - The printed text of each comparison and each error.
 - That `Level.summed`, `Level.bounded` and `Level.worst_first` make the levels that they say, and the defaults for `min`, `count`, `limit` and `accept_overshoot`.
-- That each call copes with 200,000 levels, sources or amounts, and that selecting and replacing stay quick among 200,000 sources. Nothing about speed is proved.
+- That each call copes with 200,000 levels, sources or amounts, and that selecting and replacing stay quick among 200,000 sources. That doesn't cover many levels and many groups together: a breakdown with 5,000 of each takes about 8 GB. Nothing about speed or memory is proved.
 - Which error comes first, when a call on labels has several faults, and that the index forgets labels that are out of use.
 - That no more overshoot could be accepted, since every number within the limit already belongs to a score.
 - The demo, and the example above, which test/new-user.sh runs in a new project.
