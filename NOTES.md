@@ -1,7 +1,7 @@
 # Notes
 
 ## Open questions about the spec
-- Is it enough that only the top level can overshoot? The ticket says "wherever it can", and a lower level can't without breaking rules 1 and 5. With rules (0 to 9), overtime (0 to 99) and wishes (0 to 999), totals 0, 150, 0 would flatten to 150000, and the worse 1, 0, 0 to 100000. So a first plan with 150 of overtime still gets no number. Giving it one would take an exception to those rules.
+None.
 
 ## Rules that must always hold
 1. No gain at a lower level ever makes up for a loss at a higher one.
