@@ -3,7 +3,7 @@
 
 import layered { IndexedScore, Penalty, Score }
 import sim
-import ./helpers { rota }
+import ./helpers { LevelName, rota }
 
 fn bytes_to_copy<T: Copy + Owned>(value: T) -> Int {
   var copies = List<T>()
@@ -50,4 +50,68 @@ test "a prepared score is cheap to copy once most of it has been replaced" {
 
   indexed.replace(["load"], removed)
   expect indexed.score == whole
+}
+
+type Team = day | night
+type Headcount = nobody | few(Few) | many(Few)
+type Few = Int where 1 <= it <= 9
+type Way = penalizing | adding | subtracting | replacing
+
+// Changes how many of a team have a penalty, and on which level.
+data Resize { team: Team, level: LevelName, to: Headcount, has_equal_amounts: Bool, way: Way }
+type Resizes = List<Resize> where it.size <= 6
+
+fn Resize.fresh(self) -> Score {
+  people = match @to {
+    :nobody => 0
+    :few(few) => few
+    :many(hundreds) => 100 * hundreds
+  }
+
+  var fresh = rota([])
+  for at in 1..=people {
+    fresh.penalize(@level.name, "{@team.name}/n{at}", if @has_equal_amounts { 1 } else { at })
+  }
+
+  fresh
+}
+
+fn Resize.apply(self, edit indexed: IndexedScore) {
+  (had, fresh) = (indexed.select([@team.name]), @fresh())
+  match @way {
+    :penalizing => for each in fresh.minus(had).penalties() {
+      indexed.penalize(each.level, each.source, each.amount, each.count)
+    }
+    :adding => indexed.add(fresh.minus(had))
+    :subtracting => indexed.subtract(had.minus(fresh))
+    :replacing => indexed.replace([@team.name], fresh)
+  }
+}
+
+test "however a score grew and shrank, it costs about what a new one would" (resizes: Resizes) {
+  var indexed = IndexedScore(rota([]))
+  for resize in resizes {
+    resize.apply(edit indexed)
+    new = rota([]).plus(indexed.score)
+    expect indexed.score == new
+    expect bytes_to_copy(indexed.score) <= 2 * bytes_to_copy(new)
+    expect bytes_to_copy(indexed) <= 2 * bytes_to_copy(IndexedScore(new))
+  }
+}
+
+fn try_a_move(edit indexed: IndexedScore) {
+  indexed.penalize("overtime", "load/Ann", 1000)
+  indexed.penalize("overtime", "load/Ann", 1000, count: -1)
+}
+
+test "there's no size at which a score keeps giving up room and taking it again" {
+  var indexed = IndexedScore(rota([]))
+  when_empty = sim.bytes_allocated(() => try_a_move(edit indexed))
+  for count in [1, -1] {
+    for at in 1..=300 {
+      indexed.penalize("overtime", "load/n{at}", at, count)
+      try_a_move(edit indexed)
+      expect sim.bytes_allocated(() => try_a_move(edit indexed)) <= when_empty
+    }
+  }
 }
