@@ -74,7 +74,7 @@ Subtracting a penalty that isn't there leaves a *credit*, which is that penalty 
 
 Scores only mix if their levels are equal. `==` compares sources too, so two scores can tie without being equal. Penalties with the same level, source and amount have to add up to at most `Int.max_value()`, as do credits, and a change that would pass that fails.
 
-`penalize`, `add` and `subtract` take time for what changes, and not for what's already in the score, though the last two also take a step for each level. `is_better_than` takes a step for each summed level, and for each distinct amount on a worst-first one. `compare` also reads all of the deciding level's penalties. A score keeps the room that it needed at its largest, and copying it, as `plus` and `minus` may, takes time for that room.
+`penalize`, `add` and `subtract` take time for what changes, and not for what's already in the score, though the last two also take a step for each level. `is_better_than` takes a step for each summed level, and for each distinct amount on a worst-first one. `compare` also reads all of the deciding level's penalties. A score's memory, and the time to copy it, as `plus` and `minus` may, follow what it holds now.
 
 ## Overshoot
 A search often starts from a plan that's worse than the bounds allow for. `Flattener(levels, accept_overshoot: true)` also flattens a score whose total on the **top level** is above its max or below its min. It has the same weights and limit as an ordinary flattener, and totals aren't clipped, so 80 broken rules still beat 88.

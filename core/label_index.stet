@@ -1,14 +1,18 @@
 // Finds a score's penalties by the labels of their sources.
 
 import ./layer { Kind }
+import ./room { Room }
 
 // Where a score keeps one kind of penalty.
 pub data Place { rank: Size, kind: Kind }
 
-pub type LabelIndex { pub readonly places: Map<Text, Set<Place>> = Map() }
+// The places whose sources have one label.
+pub type Listing { pub readonly places: Set<Place> = Set(), room: Room = Room() }
+
+pub type LabelIndex { pub readonly listings: Map<Text, Listing> = Map(), room: Room = Room() }
 
 pub fn LabelIndex.new() -> LabelIndex {
-  claim result.places.is_empty()
+  claim result.listings.is_empty()
 
   LabelIndex {}
 }
@@ -38,7 +42,11 @@ pub fn LabelIndex.update(edit self, place: Place, is_held: Bool) {
       }
     }
 
-    if is_held { @places.get_or_insert(label, Set()).add(place) } else { @remove(label, place) }
+    if is_held {
+      @listings.get_or_insert(label, Listing {}).places.add(place)
+    } else {
+      @remove(label, place)
+    }
   }
 }
 
@@ -49,15 +57,20 @@ fn LabelIndex.remove(edit self, label: Str, place: Place) {
     }
   }
 
-  edit listed = @places.get(label) else return
-  listed.swap_remove(place)
+  edit listing = @listings.get(label) else return
+  listing.places.swap_remove(place)
 
   // A long search may go through any number of labels, so those that are out of use are dropped.
-  if listed.is_empty() { @places.swap_remove(label) }
+  if listing.places.is_empty() {
+    @listings.swap_remove(label)
+    if @room.should_shrink(@listings.size) { @listings.shrink_to_fit() }
+  } else if listing.room.should_shrink(listing.places.size) {
+    listing.places.shrink_to_fit()
+  }
 }
 
 pub spec fn LabelIndex.lists(self, label: Str, place: Place) -> Bool {
-  @places.get(label) is some(listed) and listed.has(place)
+  @listings.get(label) is some(listing) and listing.places.has(place)
 }
 
 pub spec fn has_label(source: Str, label: Str) -> Bool { source.parts('/').has(label) }

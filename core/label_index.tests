@@ -5,7 +5,7 @@ test "a label is kept only while some penalty has it" {
   index.update(ann, is_held: true)
   index.update(bob, is_held: true)
   index.update(ann, is_held: false)
-  expect index.places.keys().sorted() == ["Bob", "load"]
+  expect index.listings.keys().sorted() == ["Bob", "load"]
   index.update(bob, is_held: false)
-  expect index.places.is_empty()
+  expect index.listings.is_empty()
 }

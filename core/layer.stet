@@ -1,6 +1,8 @@
 // The penalties on one level of a score. The sums that comparisons need are kept beside them, so a
 // change costs the same however many penalties there are.
 
+import ./room { Room }
+
 // Penalties with the same source and amount can't be told apart, so they're only counted.
 pub data Kind { source: Text, amount: Int } where amount > 0
 
@@ -8,6 +10,8 @@ pub type Layer {
   pub readonly counts: Map<Kind, Int> = Map(),
   counts_by_amount: Map<Int, i128> = Map(),
   pub readonly total: i128 = 0,
+  // There are never more amounts than kinds, so both maps shrink when the kinds do.
+  room: Room = Room(),
 }
   // Neither map keeps a zero, so layers with the same penalties are equal, however they were made.
   claim every kind, count in @counts { count != 0 and fits(kind, count) }
@@ -122,6 +126,10 @@ pub fn Layer.change_count(edit self, kind: Kind, change: Int) {
   }
 
   @total += i128(kind.amount) * change
+  if count == 0 and @room.should_shrink(@counts.size) {
+    @counts.shrink_to_fit()
+    @counts_by_amount.shrink_to_fit()
+  }
 }
 
 // Whether a layer is added or subtracted.

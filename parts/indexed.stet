@@ -132,7 +132,7 @@ fn IndexedScore.with_any(self, labels: Set<Text>) -> Score {
       }
     }
 
-    places = @index.places.get(label) else continue
+    places = @index.listings.get(label)?.places else continue
     spec before = selected
     for place in places {
       invariant selected.levels == @score.levels

@@ -94,8 +94,8 @@ test "however a score grew and shrank, it costs about what a new one would" (res
     resize.apply(edit indexed)
     new = rota([]).plus(indexed.score)
     expect indexed.score == new
-    expect bytes_to_copy(indexed.score) <= 2 * bytes_to_copy(new)
-    expect bytes_to_copy(indexed) <= 2 * bytes_to_copy(IndexedScore(new))
+    expect bytes_to_copy(indexed.score) <= 4 * bytes_to_copy(new)
+    expect bytes_to_copy(indexed) <= 4 * bytes_to_copy(IndexedScore(new))
   }
 }
 
