@@ -1,5 +1,6 @@
 #!/bin/sh
 # Does what README.md tells a new user to: adds the package to a project, and runs the example.
+# It's released under `must not panic`, since README.md says that nothing in the package panics.
 set -eu
 
 package=$PWD
@@ -14,11 +15,13 @@ if grep -i 'unproved' ../added; then
   exit 1
 fi
 
-awk '/^```/ { inside = ($0 == "```stet"); next } inside' "$package/README.md" >src/main.stet
+echo 'must not panic' >src/main.stet
+awk '/^```/ { inside = ($0 == "```stet"); next } inside' "$package/README.md" >>src/main.stet
 
 # In the example, the comment above each print is what it prints.
 awk '/Console\.print/ { sub(/^ *\/\/ /, "", above); print above } { above = $0 }' \
   src/main.stet >../expected
-stet run src/main.stet >../printed
+stet release
+out/main >../printed
 test -s ../printed
 diff ../expected ../printed
