@@ -2,7 +2,8 @@
 
 pub module
 
-// An overflow has to be refused, and never left to a guard.
+// An overflow has to be refused, and never left to a guard. Don't write a `proved require` in this
+// package, since a caller that reaches one can't be released under its own `must not panic`.
 must not panic
 
 import ./core/label_index { LabelIndex, Place, has_label }

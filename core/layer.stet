@@ -105,17 +105,31 @@ fn is_above(amount: Int, worst: Int?) -> Bool {
 pub fn Layer.has_room(self, kind: Kind, change: Int) -> Bool {
   claim result == fits(kind, @count(kind) + change)
 
-  count = @count(kind).checked_add(change) else return false
-  (i128(kind.amount) * count).abs() <= Int.max_value()
+  @count_after(kind, change) is not none
 }
 
-pub fn Layer.change_count(edit self, kind: Kind, change: Int) {
-  proved require fits(kind, @count(kind) + change)
+// Returns none if the count wouldn't fit.
+fn Layer.count_after(self, kind: Kind, change: Int) -> Int? {
+  claim (result is not none) == fits(kind, @count(kind) + change)
+  claim if result is some(count) { count == @count(kind) + change }
+
+  count = try @count(kind).checked_add(change)
+  if (i128(kind.amount) * count).abs() <= Int.max_value() { count } else { none }
+}
+
+pub type Overflow {}
+
+pub fn Layer.change_count(edit self, kind: Kind, change: Int) fails Overflow {
   claim never panics
-  claim @has_gained(old self, kind.source, kind.amount, change)
+  claim succeeds == fits(kind, (old self).count(kind) + change)
+  claim if succeeds {
+    @has_gained(old self, kind.source, kind.amount, change)
+  } else {
+    identical(self, old self)
+  }
 
   proof sums_are_within(@counts, kind.amount)
-  count = @count(kind) + change
+  count = @count_after(kind, change) else fail Overflow {}
   if count == 0 { @counts.swap_remove(kind) } else { @counts.set(kind, count) }
 
   at_amount = (@counts_by_amount.get(kind.amount) else 0) + change
@@ -147,9 +161,10 @@ pub fn Layer.find_overflow(self, other: Layer, sign: Sign) -> Text? {
   none
 }
 
-pub fn Layer.add(edit self, other: Layer, sign: Sign) {
-  proved require @can_add(other, sign)
-  claim @is_sum(old self, other, sign)
+// A failure leaves part of the other layer added, so call find_overflow first.
+pub fn Layer.add(edit self, other: Layer, sign: Sign) fails Overflow {
+  claim if (old self).can_add(other, sign) { succeeds }
+  claim if succeeds { @is_sum(old self, other, sign) }
 
   for kind, count in other.counts {
     spec done = other.counts.entry_list()[..other.counts.size - _rest.size()]

@@ -55,12 +55,12 @@ fn Score.add_signed(edit self, other: Score, sign: Sign) fails ScoreError {
     if @layers[rank].find_overflow(layer, sign) is some(source) { fail :overflow(source) }
   }
 
-  @add_layers(other, sign)
+  @add_layers(other, sign) catch _ { never }
 }
 
 fn Score.add_layers(edit self, other: Score, sign: Sign) {
-  proved require @can_add(other, sign)
-  claim @is_sum(old self, other, sign)
+  require @layers.size == other.layers.size
+  claim if (old self).can_add(other, sign) { succeeds and @is_sum(old self, other, sign) }
 
   for rank, layer in other.layers { @layers[rank].add(layer, sign) }
 }

@@ -21,6 +21,13 @@ pub fn Score.break_down(self, position: Int) -> List<Group> fails LabelError {
   prove are_groups_of(groups, self, checked)
   sorted = sort_groups(groups)
   prove are_groups_of(sorted, self, checked)
+  prove every later in 0..sorted.size {
+    every earlier in 0..later { sorted[earlier].comes_before(sorted[later]) }
+  } by {
+    prove sorted[earlier].score.levels == sorted[later].score.levels
+    prove sorted[earlier].name != sorted[later].name
+  }
+
   sorted
 }
 
@@ -31,14 +38,9 @@ type KeyedGroup { key: List<LevelKey>, group: Group }
 type LevelKey = List<(i128, i128)>
 
 fn sort_groups(take groups: List<Group>) -> List<Group> {
-  proved require every a in groups {
-    every b in groups { a.score.levels == b.score.levels }
-  }
-
-  proved require groups.all_distinct(group => group.name)
   claim is_permutation(result, old groups)
   claim every later in 0..result.size {
-    every earlier in 0..later { result[earlier].comes_before(result[later]) }
+    every earlier in 0..later { are_in_order(result[earlier], result[later]) }
   }
 
   var keyed = List<KeyedGroup>()
@@ -51,9 +53,8 @@ fn sort_groups(take groups: List<Group>) -> List<Group> {
   proof keys_can_be_sorted(keyed)
   keyed.sort_with((a, b) => a.is_before(b))
   prove every later in 0..keyed.size {
-    every earlier in 0..later { keyed[earlier].group.comes_before(keyed[later].group) }
+    every earlier in 0..later { are_in_order(keyed[earlier].group, keyed[later].group) }
   } by {
-    prove keyed[earlier].group.name != keyed[later].group.name
     keys_order_groups(keyed[earlier], keyed[later])
   }
 
@@ -100,7 +101,7 @@ fn Score.by_group(self, position: Position) -> Map<Text, Score> {
 
       prove count_in(scores, group_of(kind.source, position), Place { rank, kind }) == 0
       edit score = scores.get_or_insert_by(group_of(kind.source, position), () => Score(@levels))
-      score.layers[rank].change_count(kind, count)
+      score.layers[rank].change_count(kind, count) catch _ { never }
       prove score.count(Place { rank, kind }) != 0
     }
   }

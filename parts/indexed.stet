@@ -58,10 +58,12 @@ pub fn IndexedScore.replace(edit self, labels: [Text], fresh: Score) -> ignorabl
   // Taking out comes first, so each fresh penalty lands on a count of zero and can't overflow.
   removed = @with_any(wanted)
   proof selection_can_be_taken_out(@score, labels, removed)
-  @add_layers(removed, -1)
+  @score.add_layers(removed, -1) catch _ { never }
+  reindex(edit @index, @score, changed: removed)
   spec rest = @score
   proof fresh_can_be_put_in(old @score, labels, removed, rest, fresh)
-  @add_layers(fresh, 1)
+  @score.add_layers(fresh, 1) catch _ { never }
+  reindex(edit @index, @score, changed: fresh)
   proof swap_is_a_replacement(old @score, labels, removed, rest, fresh, @score)
   proof same_change_compares_alike(old @score, removed, rest, fresh, @score)
   removed
@@ -106,14 +108,6 @@ pub fn IndexedScore.subtract(edit self, other: Score) fails ScoreError {
   reindex(edit @index, @score, changed: other)
 }
 
-fn IndexedScore.add_layers(edit self, other: Score, sign: Sign) {
-  proved require @score.can_add(other, sign)
-  claim @score.is_sum(old @score, other, sign)
-
-  @score.add_layers(other, sign)
-  reindex(edit @index, @score, changed: other)
-}
-
 fn IndexedScore.with_any(self, labels: Set<Text>) -> Score {
   claim result.is_selection(@score, labels.keys())
 
@@ -149,7 +143,7 @@ fn IndexedScore.with_any(self, labels: Set<Text>) -> Score {
 
       // A penalty with several of the labels is found under each of them.
       if selected.count(place) == 0 {
-        selected.layers[place.rank].change_count(place.kind, @score.count(place))
+        selected.layers[place.rank].change_count(place.kind, @score.count(place)) catch _ { never }
       }
     }
   }

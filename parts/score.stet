@@ -49,9 +49,7 @@ pub fn Score.penalize(edit self, level: Str, source: Str, amount: Int, count: In
   if amount < 0 { fail :negative_amount(amount) }
   if amount == 0 { return }
 
-  kind = Kind { source, amount }
-  if not @layers[rank].has_room(kind, count) { fail :overflow(source) }
-  @layers[rank].change_count(kind, count)
+  @layers[rank].change_count(Kind { source, amount }, count) catch _ { fail :overflow(source) }
 }
 
 // The sum of a level's penalties, whichever way that level is judged.

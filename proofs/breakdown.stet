@@ -119,11 +119,16 @@ proof fn keys_have_no_circles(a: KeyedGroup, b: KeyedGroup, c: KeyedGroup) {
   claim not a.is_before(c) or a.is_before(b) or b.is_before(c)
 }
 
-proof fn keys_order_groups(a: KeyedGroup, b: KeyedGroup) {
-  require a.group.score.levels == b.group.score.levels, a.group.name != b.group.name
-  require not b.is_before(a)
-  claim a.group.comes_before(b.group)
+// Only groups with the same levels and different names have an order.
+spec fn are_in_order(a: Group, b: Group) -> Bool {
+  a.score.levels != b.score.levels or a.name == b.name or a.comes_before(b)
+}
 
+proof fn keys_order_groups(a: KeyedGroup, b: KeyedGroup) {
+  require not b.is_before(a)
+  claim are_in_order(a.group, b.group)
+
+  if a.group.score.levels != b.group.score.levels or a.group.name == b.group.name { return }
   prove a.key < b.key or a.key == b.key and a.group.name < b.group.name
 
   keys_order_scores(a.group.score, a.key, b.group.score, b.key)
