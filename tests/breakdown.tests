@@ -1,5 +1,5 @@
 import layered { Group, Score }
-import ./helpers { sources, totals, ward, whole_ward }
+import ./helpers { seniority, sources, totals, ward, whole_ward }
 
 fn summary(score: Score, position: Int) -> List<Text> {
   score.break_down(position).map(group => "{group.name} {totals(group.score)}")
@@ -51,4 +51,16 @@ test "a group's total may be more than an Int holds" {
   most = Int.max_value()
   score = ward([("rules", "a/1", most), ("rules", "b/1", most), ("rules", "b/2", most)])
   expect summary(score, 1) == ["b [18446744073709551614, 0, 0]", "a [{most}, 0, 0]"]
+}
+
+test "groups on different levels of many are in order of their highest level that counts" {
+  var score = Score(seniority(5000))
+  score.penalize("n1", "wish/Ann", 5, count: -1)
+  score.penalize("n2", "wish/Cy", 3)
+  score.penalize("n2", "wish/Cy", 4)
+  score.penalize("n2", "wish/Cy", 7, count: -1)
+  score.penalize("n4999", "wish/Ed", 1, count: -1)
+  score.penalize("n5000", "wish/Di", 1)
+  score.penalize("n5000", "wish/Bob", 1)
+  expect names(score, 2) == ["Bob", "Di", "Cy", "Ed", "Ann"]
 }

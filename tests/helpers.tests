@@ -71,3 +71,8 @@ pub fn totals(score: Score) -> List<i128> {
 }
 
 pub fn sources(score: Score) -> List<Text> { score.penalties().map(each => each.source) }
+
+// Strict seniority, where each person's wishes are a level.
+pub fn seniority(people: Size) -> Levels {
+  Levels(List.filled_by(people, rank => Level.summed("n{rank + 1}")))
+}

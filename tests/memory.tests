@@ -1,9 +1,9 @@
 // What scores cost to keep and to copy. These count the bytes that are asked of the heap, which
 // doesn't depend on the machine's speed. A copy asks for as much room as its original keeps.
 
-import layered { IndexedScore, Penalty, Score }
+import layered { Group, IndexedScore, Penalty, Score }
 import sim
-import ./helpers { LevelName, rota }
+import ./helpers { LevelName, rota, seniority }
 
 fn bytes_to_copy<T: Copy + Owned>(value: T) -> Int {
   var copies = List<T>()
@@ -114,4 +114,22 @@ test "there's no size at which a score keeps giving up room and taking it again"
       expect sim.bytes_allocated(() => try_a_move(edit indexed)) <= when_empty
     }
   }
+}
+
+fn one_wish_each(people: Size) -> Score {
+  var score = Score(seniority(people))
+  for at in 1..=people { score.penalize("n{at}", "wish/n{at}", at) }
+  score
+}
+
+test "breaking down by seniority takes room for the penalties, and not for levels times groups" {
+  people = each(1000, 5000)
+  score = one_wish_each(people)
+  var groups = List<Group>()
+  expect sim.bytes_allocated(() => { groups = score.break_down(2) }) < people * 10_000
+  expect groups.map(group => group.name) == score.levels.ranked.map(level => level.name)
+
+  var sum = Score(score.levels)
+  for group in groups { sum.add(group.score) }
+  expect sum == score
 }
