@@ -3,7 +3,7 @@
 
 import layered { IndexedScore, Level, Levels, Penalty, Score }
 import ./model
-import ./steps { Change, LevelKinds, levels_of }
+import ./steps { Change, LevelKinds, Unused, below, levels_of }
 
 // There are few labels, so that sources often share or repeat one. One is the start of another.
 table Label | word: Str {
@@ -42,8 +42,8 @@ fn penalties_in(batch: [Labeled], levels: [Level]) -> List<Penalty> {
   model.penalties(levels, held)
 }
 
-fn score_with(penalties: [Penalty], levels: [Level]) -> Score {
-  var score = Score(Levels(levels))
+fn score_with(penalties: [Penalty], levels: Levels) -> Score {
+  var score = Score(levels)
   for each in penalties {
     score.penalize(each.level, each.source, each.amount, each.count)
   }
@@ -52,7 +52,7 @@ fn score_with(penalties: [Penalty], levels: [Level]) -> Score {
 }
 
 // A prepared score, and the model of it.
-data Pair { levels: List<Level>, real: IndexedScore, plain: List<Penalty> }
+data Pair { levels: List<Level>, unused: Unused, real: IndexedScore, plain: List<Penalty> }
 
 fn Pair.take_step(edit self, step: Step) {
   match step {
@@ -64,11 +64,11 @@ fn Pair.take_step(edit self, step: Step) {
       )
     }
     :add(batch) => {
-      other = score_with(penalties_in(batch, @levels), @levels)
+      other = score_with(penalties_in(batch, @levels), below(@unused, @levels))
       @change(other.penalties(), (edit real) => real.add(other))
     }
     :subtract(batch) => {
-      other = score_with(penalties_in(batch, @levels), @levels)
+      other = score_with(penalties_in(batch, @levels), below(@unused, @levels))
       @change(model.negated(other.penalties()), (edit real) => real.subtract(other))
     }
     :replace(labels, batch) => @replace(words(labels), penalties_in(batch, @levels))
@@ -91,7 +91,7 @@ fn Pair.change<E>(edit self, added: [Penalty], call: fn(edit IndexedScore) fails
 
 fn Pair.replace(edit self, labels: [Text], penalties: [Penalty]) {
   before = copy @real.score
-  fresh = score_with(penalties, @levels)
+  fresh = score_with(penalties, below(@unused, @levels))
   strays = penalties.map(each => each.source).filter(each => not model.has_any_label(each, labels))
   removed = @real.replace(labels, fresh) catch error {
     expect error is :stray_source(source) and strays.has(source)
@@ -112,7 +112,8 @@ fn Pair.replace(edit self, labels: [Text], penalties: [Penalty]) {
 fn Pair.expect_agreement(self, earlier: Pair) {
   expect @real.score.penalties() == @plain
   for label in words(Label.all) {
-    expect @real.select([label]) == score_with(model.select(@plain, [label]), @levels)
+    expect @real.select([label])
+      == score_with(model.select(@plain, [label]), below(@unused, @levels))
   }
 
   for position in 1..=4 {
@@ -124,13 +125,27 @@ fn Pair.expect_agreement(self, earlier: Pair) {
   }
 }
 
-test "the model agrees on labels" (kinds: LevelKinds, start: Batch, steps: Steps) {
+fn take_steps(kinds: LevelKinds, start: Batch, steps: Steps, unused: Unused = 0) {
   levels = levels_of(kinds)
   plain = penalties_in(start, levels)
-  var pair = Pair { levels, real: IndexedScore(score_with(plain, levels)), plain }
+  var pair = Pair {
+    levels,
+    unused,
+    real: IndexedScore(score_with(plain, below(unused, levels))),
+    plain,
+  }
+
   for step in steps {
     earlier = copy pair
     pair.take_step(step)
     pair.expect_agreement(earlier)
   }
+}
+
+test "the model agrees on labels" (kinds: LevelKinds, start: Batch, steps: Steps) {
+  take_steps(kinds, start, steps)
+}
+
+test "the model agrees on labels far from the top" (kinds: LevelKinds, start: Batch, steps: Steps) {
+  take_steps(kinds, start, steps, unused: 7)
 }

@@ -1,7 +1,7 @@
 // What scores cost to keep and to copy. These count the bytes that are asked of the heap, which
 // doesn't depend on the machine's speed. A copy asks for as much room as its original keeps.
 
-import layered { Group, IndexedScore, Penalty, Score }
+import layered { Group, IndexedScore, Level, Levels, Penalty, Score }
 import sim
 import ./helpers { LevelName, rota, seniority }
 
@@ -132,4 +132,29 @@ test "breaking down by seniority takes room for the penalties, and not for level
   var sum = Score(score.levels)
   for group in groups { sum.add(group.score) }
   expect sum == score
+}
+
+type Ranks = List<u16> where it.size <= 5
+
+test "no call gives a score that takes room for its empty levels" (hundreds: Few, ranks: Ranks) {
+  levels = Levels(List.filled_by(100 * hundreds, rank => {
+    if rank % 2 == 0 { Level.summed("n{rank}") } else { Level.worst_first("n{rank}") }
+  }))
+
+  var small = Score(levels), full = Score(levels)
+  for rank in ranks {
+    small.penalize("n{rank % levels.ranked.size}", "wish/n{rank}", 1)
+  }
+
+  for level in levels.ranked { full.penalize(level.name, "load", 1) }
+
+  most = 3000 + 1000 * ranks.size
+  var indexed = IndexedScore(full.plus(small))
+  expect bytes_to_copy(small) < most
+  expect bytes_to_copy(indexed.score.minus(full)) < most
+  expect bytes_to_copy(indexed.select(["wish"])) < most
+  for group in small.break_down(2) { expect bytes_to_copy(group) < most }
+
+  indexed.replace(["load"], Score(levels))
+  expect bytes_to_copy(indexed) < most
 }

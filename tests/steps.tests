@@ -102,9 +102,18 @@ pub fn levels_of(kinds: [LevelKind]) -> List<Level> {
   })
 }
 
-fn take_steps(kinds: [LevelKind], steps: [Step]) {
+// A score stores its top few levels in one way, and the rest in another. So the levels that a test
+// uses go below some that it doesn't.
+pub type Unused = Int where 0 <= it <= 10
+
+pub fn below(unused: Unused, levels: [Level]) -> Levels {
+  Levels(List.filled_by(unused, rank => Level.summed("unused {rank}")) + levels)
+}
+
+fn take_steps(kinds: [LevelKind], steps: [Step], unused: Unused = 0) {
   levels = levels_of(kinds)
-  var left = Pair { real: Score(Levels(levels)) }, right = Pair { real: Score(Levels(levels)) }
+  var left = Pair { real: Score(below(unused, levels)) }
+  var right = Pair { real: Score(below(unused, levels)) }
   for step in steps {
     match step {
       :penalize(change) => left.penalize(change.penalty(levels))
@@ -124,6 +133,10 @@ fn take_steps(kinds: [LevelKind], steps: [Step]) {
 
 test "the model agrees on generated levels" (kinds: LevelKinds, steps: Steps) {
   take_steps(kinds, steps)
+}
+
+test "the model agrees on levels that are far from the top" (kinds: LevelKinds, steps: Steps) {
+  take_steps(kinds, steps, unused: each(6, 10))
 }
 
 test "the model agrees on every two kinds of level" (steps: Steps) {
