@@ -100,7 +100,7 @@ The last four fail with a `LabelError`, and refuse a label that contains a slash
 
 The fresh score has to have everything that still applies under those labels. Replacing Ann takes out `clash/Ann/Bob` too, and a nurse named `rest` would select every `rest/…` source.
 
-Preparing a score reads all of it, so do that once. After that, `select` and `replace` take time for the labels given and the penalties concerned, and a step for each level. The index keeps a copy of a penalty's source under each of its labels, so names with thousands of labels are slow. A plain `Score` has no index, and pays nothing for it. Each group of a breakdown is a score, and takes room for every level.
+Preparing a score reads all of it, so do that once. After that, `select` and `replace` take time for the labels given and the penalties concerned, and a step for each level. The index keeps a copy of a penalty's source under each of its labels, so names with thousands of labels are slow. A plain `Score` has no index, and pays nothing for it.
 
 ## What's proved
 **Levels and order**
@@ -140,7 +140,7 @@ The proofs rely on Stet's own lists, maps, sets, sorting and splitting of text w
 ## What's only tested
 - The printed text of each comparison and each error.
 - That `Level.summed`, `Level.bounded` and `Level.worst_first` make the levels that they say, and the defaults for `min`, `count`, `limit` and `accept_overshoot`.
-- That each call copes with 200,000 levels, sources or amounts, and that selecting and replacing stay quick among 200,000 sources. That doesn't cover many levels and many groups together: a breakdown with 5,000 of each takes about 8 GB. Nothing about speed or memory is proved.
+- That each call copes with 200,000 levels, sources or amounts, and that selecting and replacing stay quick among 200,000 sources. Nothing about speed or memory is proved.
 - Which error comes first, when a call on labels has several faults, and that the index forgets labels that are out of use.
 - That no more overshoot could be accepted, since every number within the limit already belongs to a score.
 - The demo, and the example above, which test/new-user.sh runs in a new project.

@@ -10,7 +10,9 @@ import ./core/label_index { LabelIndex, Place, has_label }
 import ./core/layer {
   Kind, Layer, Sign, count_at, is_within, same_counts_are_equal, sums_are_within, total_of,
 }
+import ./core/layers { Layers, same_layers_are_equal }
 
 part parts/levels, parts/score, parts/arithmetic, parts/order, parts/comparison, parts/flatten
 part parts/labels, parts/indexed, parts/breakdown
-part proofs/order, proofs/comparison, proofs/flatten, proofs/indexed, proofs/breakdown
+part proofs/arithmetic, proofs/order, proofs/comparison, proofs/flatten
+part proofs/indexed, proofs/breakdown

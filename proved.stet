@@ -3,7 +3,8 @@
 
 import ./layered {
   Flattener, IndexedScore, Levels, Score, next_group_is_added, next_group_fits,
-  all_groups_are_the_whole, replacement_can_be_undone, same_penalties_are_equal,
+  all_groups_are_the_whole, change_can_be_undone, empty_levels_change_nothing,
+  replacement_can_be_undone, same_penalties_are_equal,
 }
 
 // Levels that were declared alike are equal, so their scores mix.
@@ -17,7 +18,9 @@ pub fn subtracting_undoes_adding(original: Score, other: Score) -> Bool {
 
   var score = copy original
   score.add(other) catch _ { return score == original }
+  proof change_can_be_undone(original, other, 1, score)
   score.subtract(other)
+  proof same_penalties_are_equal(score, original)
   score == original
 }
 
@@ -26,7 +29,9 @@ pub fn adding_undoes_subtracting(original: Score, other: Score) -> Bool {
 
   var score = copy original
   score.subtract(other) catch _ { return score == original }
+  proof change_can_be_undone(original, other, -1, score)
   score.add(other)
+  proof same_penalties_are_equal(score, original)
   score == original
 }
 
@@ -45,7 +50,9 @@ pub fn no_gain_makes_up_for_a_higher_loss(
 
   var score = copy original
   score.penalize(level, source, amount)
+  spec penalized = score
   score.subtract(gain)
+  proof empty_levels_change_nothing(original, penalized, gain, score)
 
   // The levels above still tie, so the one that got the penalty decides.
   prove if original.levels.rank_of(level) is some(rank) and gain.is_only_below(rank) {

@@ -1,28 +1,41 @@
 // The penalties on one level of a score. The sums that comparisons need are kept beside them, so a
 // change costs the same however many penalties there are.
 
+import hint
 import ./room { Room }
 
 // Penalties with the same source and amount can't be told apart, so they're only counted.
 pub data Kind { source: Text, amount: Int } where amount > 0
 
+type Ceiling = Int where it >= 0
+
 pub type Layer {
   pub readonly counts: Map<Kind, Int> = Map(),
   counts_by_amount: Map<Int, i128> = Map(),
   pub readonly total: i128 = 0,
+  // No kind's penalties or credits have ever added up to more than this. While it's small, adding
+  // can't overflow, which saves looking each kind up twice.
+  ceiling: Ceiling = 0,
   // There are never more amounts than kinds, so both maps shrink when the kinds do.
   room: Room = Room(),
 }
   // Neither map keeps a zero, so layers with the same penalties are equal, however they were made.
   claim every kind, count in @counts { count != 0 and fits(kind, count) }
   claim every _, count in @counts_by_amount { count != 0 }
+  claim every kind, count in @counts { -@ceiling <= kind.amount * count <= @ceiling }
   // The sums are never out of date.
   claim @total == total_of(@counts)
   claim every amount: Int {
     (@counts_by_amount.get(amount) else 0) == count_at(@counts, amount)
   }
 
-pub Layer is Equal
+pub Layer is Equal {
+  fn equals(self, other: Layer) -> Bool {
+    @counts == other.counts
+      and @counts_by_amount == other.counts_by_amount
+      and @total == other.total
+  }
+}
 
 // The sum of all the penalties.
 pub spec fn total_of(counts: Map<Kind, Int>) -> Int {
@@ -105,16 +118,8 @@ fn is_above(amount: Int, worst: Int?) -> Bool {
 pub fn Layer.has_room(self, kind: Kind, change: Int) -> Bool {
   claim result == fits(kind, @count(kind) + change)
 
-  @count_after(kind, change) is not none
-}
-
-// Returns none if the count wouldn't fit.
-fn Layer.count_after(self, kind: Kind, change: Int) -> Int? {
-  claim (result is not none) == fits(kind, @count(kind) + change)
-  claim if result is some(count) { count == @count(kind) + change }
-
-  count = try @count(kind).checked_add(change)
-  if (i128(kind.amount) * count).abs() <= Int.max_value() { count } else { none }
+  count = @count(kind).checked_add(change) else return false
+  (i128(kind.amount) * count).abs() <= Int.max_value()
 }
 
 pub type Overflow {}
@@ -129,18 +134,18 @@ pub fn Layer.change_count(edit self, kind: Kind, change: Int) fails Overflow {
   }
 
   proof sums_are_within(@counts, kind.amount)
-  count = @count_after(kind, change) else fail Overflow {}
+  count = @count(kind).checked_add(change) else fail Overflow {}
+  extent = (i128(kind.amount) * count).abs()
+  if extent > @ceiling { @ceiling = Int.of(extent) else fail Overflow {} }
   if count == 0 { @counts.swap_remove(kind) } else { @counts.set(kind, count) }
 
-  at_amount = (@counts_by_amount.get(kind.amount) else 0) + change
-  if at_amount == 0 {
-    @counts_by_amount.swap_remove(kind.amount)
-  } else {
-    @counts_by_amount.set(kind.amount, at_amount)
-  }
+  edit at_amount = @counts_by_amount.get_or_insert(kind.amount, 0)
+  at_amount += change
+  if at_amount == 0 { @counts_by_amount.swap_remove(kind.amount) }
 
   @total += i128(kind.amount) * change
   if count == 0 and @room.should_shrink(@counts.size) {
+    hint.cold_path()
     @counts.shrink_to_fit()
     @counts_by_amount.shrink_to_fit()
   }
@@ -154,6 +159,7 @@ pub fn Layer.find_overflow(self, other: Layer, sign: Sign) -> Text? {
   claim (result is none) == @can_add(other, sign)
   claim if result is some(source) { @would_overflow(other, sign, source) }
 
+  if @ceiling <= Int.max_value() - other.ceiling { return none }
   for kind, count in other.counts {
     if not @has_room(kind, sign * count) { return kind.source }
   }

@@ -48,42 +48,35 @@ fn Score.add_signed(edit self, other: Score, sign: Sign) fails ScoreError {
   if @levels != other.levels { fail :different_levels }
 
   // Every level is checked before any is changed, so that a refusal changes nothing.
-  for rank, layer in other.layers {
+  for rank in 0..@layers.size {
     // The levels above all have room.
-    invariant every done in 0..rank { @layers[done].can_add(other.layers[done], sign) }
+    invariant every done in 0..rank { @layers.at(done).can_add(other.layers.at(done), sign) }
 
-    if @layers[rank].find_overflow(layer, sign) is some(source) { fail :overflow(source) }
+    layer = other.layers.at(rank)
+    if layer.counts.is_empty() { continue }
+    if @layers.at(rank).find_overflow(layer, sign) is some(source) { fail :overflow(source) }
   }
 
-  @add_layers(other, sign) catch _ { never }
-}
-
-fn Score.add_layers(edit self, other: Score, sign: Sign) {
-  require @layers.size == other.layers.size
-  claim if (old self).can_add(other, sign) { succeeds and @is_sum(old self, other, sign) }
-
-  for rank, layer in other.layers { @layers[rank].add(layer, sign) }
+  @layers.add(other.layers, sign) catch _ { never }
 }
 
 // The scores have the same levels, and self + sign * other doesn't overflow.
 pub spec fn Score.can_add(self, other: Score, sign: Int) -> Bool {
-  @levels == other.levels
-    and every rank, layer in @layers { layer.can_add(other.layers[rank], sign) }
+  @levels == other.levels and @layers.can_add(other.layers, sign)
 }
 
 // The error gives a true reason why self + sign * other can't be worked out.
 spec fn Score.is_refused_for(self, error: ScoreError, other: Score, sign: Int) -> Bool {
   match error {
     :different_levels => @levels != other.levels
-    :overflow(source) => @levels == other.levels
-      and any rank, layer in @layers { layer.would_overflow(other.layers[rank], sign, source) }
+    :overflow(source) => @levels == other.levels and any rank in 0..@layers.size {
+      @layers.at(rank).would_overflow(other.layers.at(rank), sign, source)
+    }
     else => false
   }
 }
 
 // Whether this score is a + sign * b.
 pub spec fn Score.is_sum(self, a: Score, b: Score, sign: Int) -> Bool {
-  @levels == a.levels
-    and @levels == b.levels
-    and every rank, layer in @layers { layer.is_sum(a.layers[rank], b.layers[rank], sign) }
+  @levels == a.levels and @levels == b.levels and @layers.is_sum(a.layers, b.layers, sign)
 }

@@ -32,10 +32,14 @@ pub fn Score.break_down(self, position: Int) -> List<Group> fails LabelError {
 }
 
 // A group with its sort key, which is too costly to work out for each comparison.
-type KeyedGroup { key: List<LevelKey>, group: Group }
+type KeyedGroup { key: List<RankedKey>, group: Group }
   claim is_sort_key(@key, @group.score)
 
 type LevelKey = List<(i128, i128)>
+
+// A level's key, after its height, which is 1 for the lowest level. The height is negated if the
+// score is worse there than an empty one.
+type RankedKey = (Int, LevelKey)
 
 fn sort_groups(take groups: List<Group>) -> List<Group> {
   claim is_permutation(result, old groups)
@@ -72,7 +76,7 @@ fn Score.by_group(self, position: Position) -> Map<Text, Score> {
   }
 
   var scores = Map<Text, Score>()
-  for rank, layer in @layers {
+  for rank in 0..@layers.size {
     invariant every _, score in scores { score.levels == @levels and score.has_penalties() }
     invariant every name: Text {
       every place: Place {
@@ -85,6 +89,7 @@ fn Score.by_group(self, position: Position) -> Map<Text, Score> {
       }
     }
 
+    layer = @layers.at(rank)
     for kind, count in layer.counts {
       invariant every _, score in scores { score.levels == @levels and score.has_penalties() }
       invariant every name: Text {
@@ -101,7 +106,7 @@ fn Score.by_group(self, position: Position) -> Map<Text, Score> {
 
       prove count_in(scores, group_of(kind.source, position), Place { rank, kind }) == 0
       edit score = scores.get_or_insert_by(group_of(kind.source, position), () => Score(@levels))
-      score.layers[rank].change_count(kind, count) catch _ { never }
+      score.layers.change_count(rank, kind, count) catch _ { never }
       prove score.count(Place { rank, kind }) != 0
     }
   }
@@ -111,13 +116,28 @@ fn Score.by_group(self, position: Position) -> Map<Text, Score> {
 
 // The worse score has the smaller key. Sorting by is_better_than would read all of a large group's
 // amounts each time that it met a small one, but two keys are only read as far as they agree.
-fn Score.sort_key(self) -> List<LevelKey> {
+// A level that ties with an empty one is left out, and the zero at the end stands for all of those.
+fn Score.sort_key(self) -> List<RankedKey> {
   claim never panics
   claim is_sort_key(result, self)
 
-  List.filled_by(@layers.size, rank => level_key(@levels.ranked[rank].rule, @layers[rank]))
+  ranks = @layers.stored_ranks()
+  var key = List<RankedKey>()
+  for at, rank in ranks {
+    invariant is_key_above(key, self, ranks.get(at) else @layers.size)
+
+    level = level_key(@levels.ranked[rank].rule, @layers.at(rank))
+    height = @layers.size - rank
+    if level[0].0 != 0 {
+      key.push((if level[0].0 < 0 { -height } else { height }, level))
+    }
+  }
+
+  key.push((0, []))
+  key
 }
 
+// It starts below zero if the layer is worse than an empty one, and above zero if it's better.
 fn level_key(rule: Rule, layer: Layer) -> LevelKey {
   claim never panics
   claim is_level_key(result, rule, layer)

@@ -47,7 +47,7 @@ fn Score.compare_groups(self, other: Score, position: Position?) -> Comparison f
   claim if succeeds { result.is_right_for(self, other, position) }
 
   Difference { rank, measure, left, right } = @first_difference(other) else return :tie
-  var sources = differing_shares(measure, position, @layers[rank], other.layers[rank])
+  var sources = differing_shares(measure, position, @layers.at(rank), other.layers.at(rank))
   toward_loser = if left < right { 1 } else { -1 }
   sources.sort_by(share => (toward_loser * (share.left - share.right), share.source[..]))
 
@@ -175,10 +175,21 @@ spec fn Reason.accounts_for_all(self) -> Bool {
 spec fn Reason.describes(self, left: Score, right: Score, rank: Int, position: Position?) -> Bool {
   0 <= rank < min(left.layers.size, right.layers.size)
     and @level == left.levels.ranked[rank].name
-    and decides(@measure, left.levels.ranked[rank].rule, left.layers[rank], right.layers[rank])
-    and @left == measured(left.layers[rank], @measure)
-    and @right == measured(right.layers[rank], @measure)
-    and are_differing_shares(@sources, @measure, position, left.layers[rank], right.layers[rank])
+    and decides(
+      @measure,
+      left.levels.ranked[rank].rule,
+      left.layers.at(rank),
+      right.layers.at(rank),
+    )
+    and @left == measured(left.layers.at(rank), @measure)
+    and @right == measured(right.layers.at(rank), @measure)
+    and are_differing_shares(
+      @sources,
+      @measure,
+      position,
+      left.layers.at(rank),
+      right.layers.at(rank),
+    )
 }
 
 // Each share is right, and they name just the sources whose shares differ, once each.

@@ -85,7 +85,7 @@ pub fn Flattener.flatten(self, score: Score) -> Int fails FlattenError {
   claim if score.levels == @levels and fails FlattenError(error) {
     any rank, level in @levels.ranked {
       error == :out_of_bounds(level.name)
-        and not is_within_bounds(level, score.layers[rank])
+        and not is_within_bounds(level, score.layers.at(rank))
         and score.is_in_bounds_from(rank + 1)
     }
   }
@@ -97,7 +97,7 @@ pub fn Flattener.flatten(self, score: Score) -> Int fails FlattenError {
   for rank, level in reverse @levels.ranked {
     invariant least_from(@levels.ranked, rank) <= flat <= greatest_from(@levels.ranked, rank)
 
-    total = score.layers[rank].total
+    total = score.layers.at(rank).total
     if not level.allows(total) {
       // Only the top level has room to overshoot. A lower one would spill into the level above it,
       // and could give the better of two scores the larger number.
@@ -139,12 +139,12 @@ pub spec fn Flattener.accepts(self, score: Score) -> Bool {
 
 // Every level is a bounded sum, and the score's total there is within its bounds.
 pub spec fn Score.is_in_bounds(self) -> Bool {
-  every rank, level in @levels.ranked { is_within_bounds(level, @layers[rank]) }
+  every rank, level in @levels.ranked { is_within_bounds(level, @layers.at(rank)) }
 }
 
 // The same, for the levels from one rank down.
 spec fn Score.is_in_bounds_from(self, first: Int) -> Bool {
-  every rank, level in @levels.ranked { rank < first or is_within_bounds(level, @layers[rank]) }
+  every rank, level in @levels.ranked { rank < first or is_within_bounds(level, @layers.at(rank)) }
 }
 
 spec fn is_within_bounds(level: Level, layer: Layer) -> Bool {
@@ -190,8 +190,8 @@ spec fn greatest_from(ranked: [Level], rank: Int) -> Int {
 spec fn flat_from(score: Score, rank: Int) -> Int {
   decreases score.layers.size - rank
 
-  layer = score.layers.get(rank) else return 0
-  weight_at(score.levels.ranked, rank) * layer.total + flat_from(score, rank + 1)
+  if rank < 0 or rank >= score.layers.size { return 0 }
+  weight_at(score.levels.ranked, rank) * score.layers.at(rank).total + flat_from(score, rank + 1)
 }
 
 spec fn bounds_of(level: Level) -> Bounds {

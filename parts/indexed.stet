@@ -58,11 +58,11 @@ pub fn IndexedScore.replace(edit self, labels: [Text], fresh: Score) -> ignorabl
   // Taking out comes first, so each fresh penalty lands on a count of zero and can't overflow.
   removed = @with_any(wanted)
   proof selection_can_be_taken_out(@score, labels, removed)
-  @score.add_layers(removed, -1) catch _ { never }
+  @score.layers.add(removed.layers, -1) catch _ { never }
   reindex(edit @index, @score, changed: removed)
   spec rest = @score
   proof fresh_can_be_put_in(old @score, labels, removed, rest, fresh)
-  @score.add_layers(fresh, 1) catch _ { never }
+  @score.layers.add(fresh.layers, 1) catch _ { never }
   reindex(edit @index, @score, changed: fresh)
   proof swap_is_a_replacement(old @score, labels, removed, rest, fresh, @score)
   proof same_change_compares_alike(old @score, removed, rest, fresh, @score)
@@ -143,7 +143,7 @@ fn IndexedScore.with_any(self, labels: Set<Text>) -> Score {
 
       // A penalty with several of the labels is found under each of them.
       if selected.count(place) == 0 {
-        selected.layers[place.rank].change_count(place.kind, @score.count(place)) catch _ { never }
+        selected.layers.change_count(place.rank, place.kind, @score.count(place)) catch _ { never }
       }
     }
   }
@@ -164,7 +164,7 @@ fn reindex(edit index: LabelIndex, score: Score, changed: Score) {
     }
   }
 
-  for rank, layer in changed.layers {
+  for rank in 0..changed.layers.size {
     invariant every label: Text {
       every each: Place {
         index.lists(label, each)
@@ -178,6 +178,7 @@ fn reindex(edit index: LabelIndex, score: Score, changed: Score) {
       }
     }
 
+    layer = changed.layers.at(rank)
     spec before = index
     for kind, _ in layer.counts {
       invariant every label: Text {
@@ -202,9 +203,10 @@ fn reindex(edit index: LabelIndex, score: Score, changed: Score) {
 
 fn Score.count(self, place: Place) -> Int {
   // The claims on selecting and replacing are stated with this, so it needs one of its own.
-  claim result == if place.rank < @layers.size { @layers[place.rank].count(place.kind) } else { 0 }
+  claim result
+    == if place.rank < @layers.size { @layers.at(place.rank).count(place.kind) } else { 0 }
 
-  if @layers.get(place.rank) is some(layer) { layer.count(place.kind) } else { 0 }
+  @layers.at(place.rank).count(place.kind)
 }
 
 // The index lists each of the score's penalties under each of its labels, and nothing else.

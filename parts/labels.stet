@@ -59,13 +59,32 @@ fn Score.find_stray_source(self, labels: Set<Text>) -> Text? {
     @has_source(source) and not has_any_label(source, labels.keys())
   }
 
-  for layer in @layers {
-    for kind, _ in layer.counts {
-      if not kind.source.split('/').any(label => labels.has(label)) { return kind.source }
-    }
+  for rank in 0..@layers.size {
+    if stray_source_in(@layers.at(rank), labels) is some(source) { return source }
   }
 
   none
+}
+
+fn stray_source_in(layer: Layer, labels: Set<Text>) -> Text? {
+  claim (result is none)
+    == every kind, _ in layer.counts { has_any_label(kind.source, labels.keys()) }
+  claim if result is some(source) {
+    not has_any_label(source, labels.keys())
+      and any kind, _ in layer.counts { kind.source == source }
+  }
+
+  for kind, _ in layer.counts {
+    if not is_under(kind.source, labels) { return kind.source }
+  }
+
+  none
+}
+
+fn is_under(source: Str, labels: Set<Text>) -> Bool {
+  claim result == has_any_label(source, labels.keys())
+
+  source.split('/').any(label => labels.has(label))
 }
 
 spec fn are_labels(labels: [Text]) -> Bool {
@@ -78,13 +97,13 @@ spec fn has_any_label(source: Str, labels: [Text]) -> Bool {
 
 // Each of the score's sources has one of the labels.
 spec fn Score.is_all_under(self, labels: [Text]) -> Bool {
-  every layer in @layers {
-    every kind, _ in layer.counts { has_any_label(kind.source, labels) }
+  every rank in 0..@layers.size {
+    every kind, _ in @layers.at(rank).counts { has_any_label(kind.source, labels) }
   }
 }
 
 spec fn Score.has_source(self, source: Str) -> Bool {
-  any layer in @layers {
-    any kind, _ in layer.counts { kind.source == source }
+  any rank in 0..@layers.size {
+    any kind, _ in @layers.at(rank).counts { kind.source == source }
   }
 }

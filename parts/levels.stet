@@ -39,7 +39,10 @@ pub type Levels { pub readonly ranked: Frozen<List<Level>>, ranks: Frozen<Map<Te
   claim every rank, level in @ranked { @ranks.get(level.name) == rank }
   claim every name, rank in @ranks { rank < @ranked.size and @ranked[rank].name == name }
 
-pub Levels is Equal
+// Every call on two scores compares their levels, so this skips the map, which follows from them.
+pub Levels is Equal {
+  fn equals(self, other: Levels) -> Bool { @ranked == other.ranked }
+}
 
 pub fn Levels.new(take ranked: List<Level>) -> Levels fails LevelsError {
   claim succeeds == are_valid_levels(old ranked)

@@ -22,13 +22,13 @@ fn Score.first_difference(self, other: Score) -> Difference? fails ScoreError {
   claim if succeeds and result is some(found) {
     found.rank < @layers.size
       and @ties_above(other, found.rank)
-      and found.left == measured(@layers[found.rank], found.measure)
-      and found.right == measured(other.layers[found.rank], found.measure)
+      and found.left == measured(@layers.at(found.rank), found.measure)
+      and found.right == measured(other.layers.at(found.rank), found.measure)
       and decides(
         found.measure,
         @levels.ranked[found.rank].rule,
-        @layers[found.rank],
-        other.layers[found.rank],
+        @layers.at(found.rank),
+        other.layers.at(found.rank),
       )
       and not @ties_at(other, found.rank)
       and @wins_at(other, found.rank) == (found.left < found.right)
@@ -38,8 +38,8 @@ fn Score.first_difference(self, other: Score) -> Difference? fails ScoreError {
   if @levels != other.levels { fail :different_levels }
 
   for rank, level in @levels.ranked {
-    left = @layers[rank]
-    right = other.layers[rank]
+    left = @layers.at(rank)
+    right = other.layers.at(rank)
     if deciding_measure(level.rule, left, right) is some(measure) {
       return Difference { rank, measure, left: measure.of(left), right: measure.of(right) }
     }
@@ -85,12 +85,12 @@ pub spec fn Score.ties_above(self, other: Score, rank: Int) -> Bool {
 
 pub spec fn Score.ties_at(self, other: Score, rank: Int) -> Bool {
   0 <= rank < min(@layers.size, other.layers.size)
-    and ties(@levels.ranked[rank].rule, @layers[rank], other.layers[rank])
+    and ties(@levels.ranked[rank].rule, @layers.at(rank), other.layers.at(rank))
 }
 
 pub spec fn Score.wins_at(self, other: Score, rank: Int) -> Bool {
   0 <= rank < min(@layers.size, other.layers.size)
-    and wins(@levels.ranked[rank].rule, @layers[rank], other.layers[rank])
+    and wins(@levels.ranked[rank].rule, @layers.at(rank), other.layers.at(rank))
 }
 
 spec fn ties(rule: Rule, a: Layer, b: Layer) -> Bool {

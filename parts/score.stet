@@ -20,16 +20,17 @@ pub ScoreError is Shown {
 }
 
 // Two scores are == if they have the same levels and the same penalties from the same sources.
-pub type Score { pub readonly levels: Levels, layers: List<Layer> }
+pub type Score { pub readonly levels: Levels, layers: Layers }
   where layers.size == levels.ranked.size
 
 pub Score is Equal
 
 // A score with no penalties.
 pub fn Score.new(levels: Levels) -> Score {
-  claim result.levels == levels and every layer in result.layers { layer.counts.is_empty() }
+  claim result.levels == levels
+    and every rank in 0..result.layers.size { result.layers.at(rank).counts.is_empty() }
 
-  Score { levels, layers: List.filled(levels.ranked.size, Layer()) }
+  Score { levels, layers: Layers(levels.ranked.size) }
 }
 
 // Adds a penalty, count times over. A negative count takes penalties away, and an amount of zero
@@ -49,36 +50,36 @@ pub fn Score.penalize(edit self, level: Str, source: Str, amount: Int, count: In
   if amount < 0 { fail :negative_amount(amount) }
   if amount == 0 { return }
 
-  @layers[rank].change_count(Kind { source, amount }, count) catch _ { fail :overflow(source) }
+  @layers.change_count(rank, Kind { source, amount }, count) catch _ { fail :overflow(source) }
 }
 
 // The sum of a level's penalties, whichever way that level is judged.
 pub fn Score.total(self, level: Str) -> i128 fails ScoreError {
   claim if @levels.rank_of(level) is some(at) {
-    succeeds and result == total_of(@layers[at].counts)
+    succeeds and result == total_of(@layers.at(at).counts)
   } else {
     fails :unknown_level(name) and name == level
   }
 
   rank = @levels.rank_of(level) else fail :unknown_level(level)
-  @layers[rank].total
+  @layers.at(rank).total
 }
 
 // All the penalties, in order of level, then with the largest amount first, and then by source.
 pub fn Score.penalties(self) -> List<Penalty> {
   // None is left out, none is made up, and the order is strict, so none is listed twice.
-  claim every rank, layer in @layers { lists_all(result, @levels.ranked[rank].name, layer) }
+  claim every rank, level in @levels.ranked { lists_all(result, level.name, @layers.at(rank)) }
   claim every penalty in result { @holds(penalty) }
   claim are_in_listing_order(result, @levels)
 
   var all = List<Penalty>()
-  for rank, layer in @layers {
+  for rank, level in @levels.ranked {
     // The list has all of the levels above, and nothing from this one or below.
-    invariant every done in 0..rank { lists_all(all, @levels.ranked[done].name, @layers[done]) }
+    invariant every done in 0..rank { lists_all(all, @levels.ranked[done].name, @layers.at(done)) }
     invariant every penalty in all { @levels.rank_of(penalty.level) is some(done) and done < rank }
 
-    prove @levels.rank_of(@levels.ranked[rank].name) == rank
-    all.append(penalties_on(@levels.ranked[rank].name, layer))
+    prove @levels.rank_of(level.name) == rank
+    all.append(penalties_on(level.name, @layers.at(rank)))
   }
 
   all
@@ -102,7 +103,7 @@ fn penalties_on(level: Str, layer: Layer) -> List<Penalty> {
 spec fn Score.can_penalize(self, level: Str, source: Str, amount: Int, count: Int) -> Bool {
   @levels.rank_of(level) is some(at)
     and amount >= 0
-    and (amount == 0 or @layers[at].has_room(Kind { source, amount }, count))
+    and (amount == 0 or @layers.at(at).has_room(Kind { source, amount }, count))
 }
 
 // Whether this score is the earlier one with just that penalty added.
@@ -116,10 +117,8 @@ spec fn Score.is_penalized(
 ) -> Bool {
   @levels == earlier.levels
     and @levels.rank_of(level) is some(changed)
-    and @layers[changed].has_gained(earlier.layers[changed], source, amount, count)
-    and every other, layer in @layers {
-      other == changed or identical(layer, earlier.layers[other])
-    }
+    and @layers.at(changed).has_gained(earlier.layers.at(changed), source, amount, count)
+    and @layers.differs_only_at(earlier.layers, changed)
 }
 
 // The error gives a true reason why the penalty can't be added.
@@ -140,7 +139,7 @@ spec fn Score.refuses_penalty_for(
 
 // The score has no penalties or credits at this rank or above it.
 pub spec fn Score.is_only_below(self, rank: Int) -> Bool {
-  every at, layer in @layers { at > rank or layer.counts.is_empty() }
+  every at in 0..@layers.size { at > rank or @layers.at(at).counts.is_empty() }
 }
 
 spec fn lists_all(penalties: [Penalty], level: Str, layer: Layer) -> Bool {
@@ -150,7 +149,7 @@ spec fn lists_all(penalties: [Penalty], level: Str, layer: Layer) -> Bool {
 }
 
 spec fn Score.holds(self, penalty: Penalty) -> Bool {
-  @levels.rank_of(penalty.level) is some(rank) and penalty.is_in(@layers[rank])
+  @levels.rank_of(penalty.level) is some(rank) and penalty.is_in(@layers.at(rank))
 }
 
 spec fn Penalty.is_in(self, layer: Layer) -> Bool {

@@ -29,8 +29,8 @@ internal proof fn next_group_fits(
   require sum.is_part_in(groups[..at], whole, position)
   claim sum.can_add(groups[at].score, 1)
 
-  prove every rank, layer in groups[at].score.layers {
-    every kind, _ in layer.counts {
+  prove every rank in 0..whole.layers.size {
+    every kind, _ in groups[at].score.layers.at(rank).counts {
       groups[at].score.count(Place { rank, kind }) != 0 and sum.count(Place { rank, kind }) == 0
     }
   }
@@ -62,9 +62,42 @@ internal proof fn all_groups_are_the_whole(
   same_penalties_are_equal(sum, whole)
 }
 
-spec fn is_sort_key(key: [LevelKey], score: Score) -> Bool {
-  key.size == score.layers.size and every rank, layer in score.layers {
-    is_level_key(key[rank], score.levels.ranked[rank].rule, layer)
+spec fn is_sort_key(key: [RankedKey], score: Score) -> Bool {
+  key.size > 0
+    and key[key.size - 1].0 == 0
+    and key[key.size - 1].1.size == 0
+    and is_key_above(key[..key.size - 1], score, score.layers.size)
+}
+
+// The key has just the levels above that rank which don't tie with an empty one, in order.
+spec fn is_key_above(key: [RankedKey], score: Score, end: Int) -> Bool {
+  (every item in key { is_ranked_key(item, score) and rank_in(item, score) < end })
+    and (every later in 0..key.size {
+      every earlier in 0..later { rank_in(key[earlier], score) < rank_in(key[later], score) }
+    })
+    and every rank, level in score.levels.ranked {
+      rank >= end
+        or counts_for_nothing(level.rule, score.layers.at(rank))
+        or any item in key { rank_in(item, score) == rank }
+    }
+}
+
+spec fn is_ranked_key(item: RankedKey, score: Score) -> Bool {
+  rank = rank_in(item, score)
+  0 <= rank < score.layers.size
+    and is_level_key(item.1, score.levels.ranked[rank].rule, score.layers.at(rank))
+    and item.1[0].0 != 0
+    and (item.0 < 0) == (item.1[0].0 < 0)
+}
+
+spec fn rank_in(item: RankedKey, score: Score) -> Int {
+  score.layers.size - if item.0 < 0 { -item.0 } else { item.0 }
+}
+
+spec fn counts_for_nothing(rule: Rule, layer: Layer) -> Bool {
+  match rule {
+    :summed(_) => layer.total == 0
+    :worst_first => every amount: Int { count_at(layer.counts, amount) == 0 }
   }
 }
 
@@ -131,26 +164,61 @@ proof fn keys_order_groups(a: KeyedGroup, b: KeyedGroup) {
   if a.group.score.levels != b.group.score.levels or a.group.name == b.group.name { return }
   prove a.key < b.key or a.key == b.key and a.group.name < b.group.name
 
-  keys_order_scores(a.group.score, a.key, b.group.score, b.key)
+  keys_order_scores(a.group.score, a.key, b.group.score, b.key, 0)
 }
 
-proof fn keys_order_scores(a: Score, left: [LevelKey], b: Score, right: [LevelKey]) {
+// The keys agree before `at`, and the scores tie above the first level that's left in either.
+proof fn keys_order_scores(a: Score, left: [RankedKey], b: Score, right: [RankedKey], at: Int) {
   require a.levels == b.levels, is_sort_key(left, a), is_sort_key(right, b)
-  claim if left < right { b.beats(a) }
-  claim if left == right { a.ties_above(b, a.layers.size) }
+  require 0 <= at < min(left.size, right.size)
+  require rank_after(left, a, at) == rank_after(right, b, at)
+  require a.ties_above(b, rank_after(left, a, at)), b.ties_above(a, rank_after(left, a, at))
+  claim if left[at..] < right[at..] { b.beats(a) }
+  claim if left[at..] == right[at..] { a.ties_above(b, a.layers.size) }
+  decreases left.size - at
 
-  prove every rank in 0..left.size {
-    (if left[rank] < right[rank] { b.wins_at(a, rank) })
-      and if left[rank] == right[rank] { a.ties_at(b, rank) and b.ties_at(a, rank) }
-  } by {
-    keys_order_layers(
-      a.levels.ranked[rank].rule,
-      a.layers[rank],
-      left[rank],
-      b.layers[rank],
-      right[rank],
-    )
+  next_item(a, left, at)
+  next_item(b, right, at)
+  rank = min(rank_in(left[at], a), rank_in(right[at], b))
+  prove a.ties_above(b, rank) and b.ties_above(a, rank)
+  if rank == a.layers.size { return }
+
+  rule = a.levels.ranked[rank].rule
+  if rank_in(right[at], b) > rank {
+    key_orders_against_nothing(rule, a.layers.at(rank), left[at].1, b.layers.at(rank))
+  } else if rank_in(left[at], a) > rank {
+    key_orders_against_nothing(rule, b.layers.at(rank), right[at].1, a.layers.at(rank))
+  } else {
+    keys_order_layers(rule, a.layers.at(rank), left[at].1, b.layers.at(rank), right[at].1)
   }
+
+  prove if left[at] < right[at] { b.wins_at(a, rank) }
+  if left[at] == right[at] { keys_order_scores(a, left, b, right, at + 1) }
+}
+
+// The rank just below those of the items before `at`.
+spec fn rank_after(key: [RankedKey], score: Score, at: Int) -> Int {
+  if 0 < at <= key.size { rank_in(key[at - 1], score) + 1 } else { 0 }
+}
+
+proof fn next_item(score: Score, key: [RankedKey], at: Int) {
+  require is_sort_key(key, score), 0 <= at < key.size
+
+  spec next = rank_in(key[at], score)
+
+  claim 0 <= rank_after(key, score, at) <= next <= score.layers.size
+  claim if at == key.size - 1 { key[at].0 == 0 } else { is_ranked_key(key[at], score) }
+  claim every rank, level in score.levels.ranked {
+    if rank_after(key, score, at) <= rank < next {
+      counts_for_nothing(level.rule, score.layers.at(rank))
+    }
+  }
+}
+
+proof fn key_orders_against_nothing(rule: Rule, layer: Layer, key: [(i128, i128)], nothing: Layer) {
+  require is_level_key(key, rule, layer), counts_for_nothing(rule, nothing)
+  claim if key[0].0 < 0 { wins(rule, nothing, layer) }
+  claim if key[0].0 > 0 { wins(rule, layer, nothing) }
 }
 
 proof fn keys_order_layers(

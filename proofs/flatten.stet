@@ -25,12 +25,24 @@ proof fn keeps_order_from(a: Score, b: Score, rank: Int) {
   if a.ties_at(b, rank) {
     keeps_order_from(a, b, rank + 1)
   } else {
-    // The totals differ by at least one weight, and the levels below by less than that.
-    stays_in_range(a, rank + 1)
-    stays_in_range(b, rank + 1)
+    higher_total_flattens_higher(a, b, rank)
+    higher_total_flattens_higher(b, a, rank)
+    prove a.layers.at(rank).total != b.layers.at(rank).total
     prove a.beats(b) == a.wins_at(b, rank)
-    prove a.wins_at(b, rank) == (a.layers[rank].total < b.layers[rank].total)
+    prove a.wins_at(b, rank) == (a.layers.at(rank).total < b.layers.at(rank).total)
   }
+}
+
+// The totals differ by at least one weight, and the levels below by less than that.
+proof fn higher_total_flattens_higher(a: Score, b: Score, rank: Int) {
+  require a.levels == b.levels, a.is_in_bounds_from(1), b.is_in_bounds_from(1)
+  require 0 <= rank < a.layers.size
+  claim if a.layers.at(rank).total < b.layers.at(rank).total {
+    flat_from(a, rank) < flat_from(b, rank)
+  }
+
+  stays_in_range(a, rank + 1)
+  stays_in_range(b, rank + 1)
 }
 
 proof fn stays_in_range(score: Score, rank: Int) {

@@ -6,8 +6,8 @@ proof fn selection_can_be_taken_out(whole: Score, labels: [Text], selected: Scor
   require selected.is_selection(whole, labels)
   claim whole.can_add(selected, -1)
 
-  prove every rank, layer in selected.layers {
-    every kind, count in layer.counts {
+  prove every rank in 0..selected.layers.size {
+    every kind, count in selected.layers.at(rank).counts {
       selected.count(Place { rank, kind }) == count and whole.count(Place { rank, kind }) == count
     }
   }
@@ -24,10 +24,10 @@ proof fn fresh_can_be_put_in(
   require fresh.levels == whole.levels, fresh.is_all_under(labels)
   claim rest.can_add(fresh, 1)
 
-  prove every rank, layer in fresh.layers {
-    every kind, _ in layer.counts {
+  prove every rank in 0..fresh.layers.size {
+    every kind, _ in fresh.layers.at(rank).counts {
       selected.count(Place { rank, kind }) == whole.count(Place { rank, kind })
-        and rest.layers[rank].count(kind) == 0
+        and rest.layers.at(rank).count(kind) == 0
     }
   }
 }
@@ -53,14 +53,16 @@ internal proof fn same_penalties_are_equal(a: Score, b: Score) {
   require a.has_same_penalties(b)
   claim a == b
 
-  prove every rank in 0..a.layers.size { a.layers[rank] == b.layers[rank] } by {
+  prove every rank in 0..a.layers.size { a.layers.at(rank) == b.layers.at(rank) } by {
     prove every kind: Kind {
       a.count(Place { rank, kind }) == b.count(Place { rank, kind })
-        and a.layers[rank].count(kind) == b.layers[rank].count(kind)
+        and a.layers.at(rank).count(kind) == b.layers.at(rank).count(kind)
     }
 
-    same_counts_are_equal(a.layers[rank], b.layers[rank])
+    same_counts_are_equal(a.layers.at(rank), b.layers.at(rank))
   }
+
+  same_layers_are_equal(a.layers, b.layers)
 }
 
 // What a replacement took out can be put back, and would restore the score.
@@ -75,8 +77,8 @@ internal proof fn replacement_can_be_undone(
   require fresh.levels == before.levels, fresh.is_all_under(labels)
   claim removed.is_all_under(labels), fresh.is_selection(after, labels)
 
-  prove every rank, layer in removed.layers {
-    every kind, _ in layer.counts { removed.count(Place { rank, kind }) != 0 }
+  prove every rank in 0..removed.layers.size {
+    every kind, _ in removed.layers.at(rank).counts { removed.count(Place { rank, kind }) != 0 }
   }
 }
 

@@ -17,7 +17,7 @@ pub proof fn worst_first_compares_in_line(
   require is_worst_first(left), is_worst_first(right)
   require every amount: Int {
     excess(left, right, amount)
-      == count_at(a.layers[rank].counts, amount) - count_at(b.layers[rank].counts, amount)
+      == count_at(a.layers.at(rank).counts, amount) - count_at(b.layers.at(rank).counts, amount)
   }
 
   claim a.wins_at(b, rank) == (left < right)
