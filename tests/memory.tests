@@ -158,3 +158,18 @@ test "no call gives a score that takes room for its empty levels" (hundreds: Few
   indexed.replace(["load"], Score(levels))
   expect bytes_to_copy(indexed) < most
 }
+
+test "a source with thousands of labels takes little room in a prepared score" {
+  labels = each(10_000, 20_000)
+  score = rota([("rules", List.filled_by(labels, at => "n{at + 1}").join("/"), 1)])
+  bytes = sim.bytes_allocated(() => {
+    var indexed = IndexedScore(score)
+    expect indexed.select(["n7", "n10000"]) == score
+    removed = indexed.replace(["n7"], rota([]))
+    expect indexed.select(["n10000"]) == rota([])
+    indexed.replace(["n7"], removed)
+    expect indexed.select(["n10000"]) == score
+  })
+
+  expect bytes < 40_000_000
+}
