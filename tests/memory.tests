@@ -173,3 +173,26 @@ test "a source with thousands of labels takes little room in a prepared score" {
 
   expect bytes < 40_000_000
 }
+
+test "however a source gets in, it takes room in step with its name" (
+  hundreds: Few,
+  width: u8,
+  way: Way?,
+) {
+  labels = List.filled_by(100 * hundreds, at => at.zero_pad(width))
+  source = labels.join("/")
+  score = rota([("rules", source, 1)])
+  var indexed = IndexedScore(rota([]))
+  bytes = sim.bytes_allocated(() => {
+    match way {
+      none => indexed = IndexedScore(score)
+      some(:penalizing) => indexed.penalize("rules", source, 1)
+      some(:adding) => indexed.add(score)
+      some(:subtracting) => indexed.subtract(score)
+      some(:replacing) => _ = indexed.replace(labels[..1], score)
+    }
+  })
+
+  expect indexed.score.penalties().size == 1
+  expect max(bytes, bytes_to_copy(indexed)) < 10 * source.size + 1000 * labels.size
+}
