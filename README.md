@@ -100,7 +100,7 @@ The last four fail with a `LabelError`, and refuse a label that contains a slash
 
 The fresh score has to have everything that still applies under those labels. Replacing Ann takes out `clash/Ann/Bob` too, and a nurse named `rest` would select every `rest/…` source.
 
-Preparing a score reads all of it, so do that once. After that, `select` and `replace` take time for the labels given and the penalties concerned, and a step for each level. The index keeps a copy of a penalty's source under each of its labels, so names with thousands of labels are slow. A plain `Score` has no index, and pays nothing for it.
+Preparing a score reads all of it, so do that once. After that, `select` and `replace` take time for the labels given and the penalties concerned, and a step for each level. The index takes memory in step with the sources' names. A plain `Score` has no index, and pays nothing for it.
 
 ## What's proved
 **Levels and order**

@@ -6,7 +6,7 @@ pub module
 // package, since a caller that reaches one can't be released under its own `must not panic`.
 must not panic
 
-import ./core/label_index { LabelIndex, Place, has_label }
+import ./core/label_index { LabelIndex, Place, entry_for, has_label }
 import ./core/layer {
   Kind, Layer, Sign, count_at, is_within, same_counts_are_equal, sums_are_within, total_of,
 }

@@ -6,8 +6,31 @@ import ./room { Room }
 // Where a score keeps one kind of penalty.
 pub data Place { rank: Size, kind: Kind }
 
+// A place as it's listed under each of its source's labels. It has the source's whole name, so a
+// long one is shared among them. A short one is quicker to copy than to share.
+pub type Entry = short(ShortPlace) | long(Frozen<LongPlace>)
+pub type ShortPlace = Place where it.kind.source.size <= longest_copied_name
+pub type LongPlace = Place where it.kind.source.size > longest_copied_name
+
+const longest_copied_name = 64
+
+pub spec fn entry_for(place: Place) -> Entry {
+  if place.kind.source.size <= longest_copied_name {
+    :short(place)
+  } else {
+    :long(Frozen.of(place))
+  }
+}
+
+pub fn Entry.place(self) -> read Place {
+  match self {
+    :short(place) => place
+    :long(place) => place.value
+  }
+}
+
 // The places whose sources have one label.
-pub type Listing { pub readonly places: Set<Place> = Set(), room: Room = Room() }
+pub type Listing { pub readonly entries: Set<Entry> = Set(), room: Room = Room() }
 
 pub type LabelIndex { pub readonly listings: Map<Text, Listing> = Map(), room: Room = Room() }
 
@@ -31,46 +54,70 @@ pub fn LabelIndex.update(edit self, place: Place, is_held: Bool) {
     }
   }
 
-  spec labels = place.kind.source.parts('/')
-  for label in place.kind.source.split('/') {
+  // A short entry that's made in the call borrows the place, and doesn't copy its name.
+  if place.kind.source.size <= longest_copied_name {
+    @update_entry(:short(place), is_held)
+  } else {
+    @update_entry(:long(Frozen.of(place)), is_held)
+  }
+}
+
+fn LabelIndex.update_entry(edit self, entry: Entry, is_held: Bool) {
+  claim every label: Text {
+    every each: Entry {
+      @has(label, each)
+        == if each == entry and has_label(entry.place().kind.source, label) {
+          is_held
+        } else {
+          (old self).has(label, each)
+        }
+    }
+  }
+
+  spec labels = entry.place().kind.source.parts('/')
+  for label in entry.place().kind.source.split('/') {
     spec done = labels[..labels.size - _rest.remaining().size]
 
     invariant every name: Text {
-      every each: Place {
-        @lists(name, each)
-          == if each == place and done.has(name) { is_held } else { (old self).lists(name, each) }
+      every each: Entry {
+        @has(name, each)
+          == if each == entry and done.has(name) { is_held } else { (old self).has(name, each) }
       }
     }
 
     if is_held {
-      @listings.get_or_insert(label, Listing {}).places.add(place)
+      @listings.get_or_insert_by(label, () => Listing {}).entries.add(entry)
     } else {
-      @remove(label, place)
+      @remove(label, entry)
     }
   }
 }
 
-fn LabelIndex.remove(edit self, label: Str, place: Place) {
+fn LabelIndex.remove(edit self, label: Str, entry: Entry) {
   claim every name: Text {
-    every each: Place {
-      @lists(name, each) == ((old self).lists(name, each) and not (name == label and each == place))
+    every each: Entry {
+      @has(name, each) == ((old self).has(name, each) and not (name == label and each == entry))
     }
   }
 
   edit listing = @listings.get(label) else return
-  listing.places.swap_remove(place)
+  listing.entries.swap_remove(entry)
 
   // A long search may go through any number of labels, so those that are out of use are dropped.
-  if listing.places.is_empty() {
+  if listing.entries.is_empty() {
     @listings.swap_remove(label)
     if @room.should_shrink(@listings.size) { @listings.shrink_to_fit() }
-  } else if listing.room.should_shrink(listing.places.size) {
-    listing.places.shrink_to_fit()
+  } else if listing.room.should_shrink(listing.entries.size) {
+    listing.entries.shrink_to_fit()
   }
 }
 
+spec fn LabelIndex.has(self, label: Str, entry: Entry) -> Bool {
+  @listings.get(label) is some(listing) and listing.entries.has(entry)
+}
+
 pub spec fn LabelIndex.lists(self, label: Str, place: Place) -> Bool {
-  @listings.get(label) is some(listing) and listing.places.has(place)
+  @has(label, entry_for(place))
 }
 
 pub spec fn has_label(source: Str, label: Str) -> Bool { source.parts('/').has(label) }

@@ -24,7 +24,7 @@ pub Layers is Equal
 pub fn Layers.new(size: Size) -> Layers {
   claim result.size == size and every rank: Int { result.at(rank).counts.is_empty() }
 
-  Layers { size, top: List.filled(min(size, always_stored), Layer()) }
+  Layers { size, top: List.filled_by(min(size, always_stored), _ => Layer()) }
 }
 
 pub inline fn Layers.at(self, rank: Int) -> read Layer {

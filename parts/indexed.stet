@@ -13,7 +13,7 @@ pub fn IndexedScore.new(take score: Score) -> IndexedScore {
   claim identical(result.score, old score)
 
   var index = LabelIndex()
-  reindex(edit index, score, changed: score)
+  reindex(edit index, score, changed: score, is_held: true)
   IndexedScore { score, index }
 }
 
@@ -59,11 +59,11 @@ pub fn IndexedScore.replace(edit self, labels: [Text], fresh: Score) -> ignorabl
   removed = @with_any(wanted)
   proof selection_can_be_taken_out(@score, labels, removed)
   @score.layers.add(removed.layers, -1) catch _ { never }
-  reindex(edit @index, @score, changed: removed)
+  reindex(edit @index, @score, changed: removed, is_held: false)
   spec rest = @score
   proof fresh_can_be_put_in(old @score, labels, removed, rest, fresh)
   @score.layers.add(fresh.layers, 1) catch _ { never }
-  reindex(edit @index, @score, changed: fresh)
+  reindex(edit @index, @score, changed: fresh, is_held: true)
   proof swap_is_a_replacement(old @score, labels, removed, rest, fresh, @score)
   proof same_change_compares_alike(old @score, removed, rest, fresh, @score)
   removed
@@ -126,19 +126,20 @@ fn IndexedScore.with_any(self, labels: Set<Text>) -> Score {
       }
     }
 
-    places = @index.listings.get(label)?.places else continue
+    entries = @index.listings.get(label)?.entries else continue
     spec before = selected
-    for place in places {
+    for entry in entries {
       invariant selected.levels == @score.levels
       invariant every each: Place {
         selected.count(each)
-          == if places.has(each) and not _rest.has(each) {
+          == if entries.has(entry_for(each)) and not _rest.has(entry_for(each)) {
             @score.count(each)
           } else {
             before.count(each)
           }
       }
 
+      place = entry.place()
       prove @index.lists(label, place)
 
       // A penalty with several of the labels is found under each of them.
@@ -151,13 +152,14 @@ fn IndexedScore.with_any(self, labels: Set<Text>) -> Score {
   selected
 }
 
-// Brings the index up to date with the score, at each place where `changed` has a penalty.
-fn reindex(edit index: LabelIndex, score: Score, changed: Score) {
+// Brings the index up to date with the score, at each place where `changed` has a penalty. A caller
+// that knows that the score holds all of those, or none, says so and saves a lookup for each.
+fn reindex(edit index: LabelIndex, score: Score, changed: Score, is_held: Bool? = none) {
   claim every label: Text {
     every place: Place {
       index.lists(label, place)
         == if changed.count(place) != 0 and has_label(place.kind.source, label) {
-          score.count(place) != 0
+          is_held else (score.count(place) != 0)
         } else {
           (old index).lists(label, place)
         }
@@ -171,7 +173,7 @@ fn reindex(edit index: LabelIndex, score: Score, changed: Score) {
           == if each.rank < rank
               and changed.count(each) != 0
               and has_label(each.kind.source, label) {
-                score.count(each) != 0
+                is_held else (score.count(each) != 0)
               } else {
                 (old index).lists(label, each)
               }
@@ -188,7 +190,7 @@ fn reindex(edit index: LabelIndex, score: Score, changed: Score) {
                 and layer.counts.has(each.kind)
                 and not _rest.has(each.kind)
                 and has_label(each.kind.source, label) {
-                  score.count(each) != 0
+                  is_held else (score.count(each) != 0)
                 } else {
                   before.lists(label, each)
                 }
@@ -196,7 +198,7 @@ fn reindex(edit index: LabelIndex, score: Score, changed: Score) {
       }
 
       place = Place { rank, kind }
-      index.update(place, score.count(place) != 0)
+      index.update(place, is_held else (score.count(place) != 0))
     }
   }
 }

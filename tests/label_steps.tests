@@ -5,12 +5,14 @@ import layered { IndexedScore, Level, Levels, Penalty, Score }
 import ./model
 import ./steps { Change, LevelKinds, Unused, below, levels_of }
 
-// There are few labels, so that sources often share or repeat one. One is the start of another.
+// There are few labels, so that sources often share or repeat one. One is the start of another,
+// and one makes names that are too long for the index to copy.
 table Label | word: Str {
   empty     | ""
   short     | "Zo"
   long      | "Zoë"
   rule      | "load"
+  wordy     | "no more than two night shifts in a row, and none before leave"
 }
 
 type Labels = List<Label> where it.size <= 3
