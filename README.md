@@ -74,8 +74,6 @@ Subtracting a penalty that isn't there leaves a *credit*, which is that penalty 
 
 Scores only mix if their levels are equal. `==` compares sources too, so two scores can tie without being equal. Penalties with the same level, source and amount have to add up to at most `Int.max_value()`, as do credits, and a change that would pass that fails.
 
-`penalize`, `add` and `subtract` take time for what changes, and not for what's already in the score, though the last two also take a step for each level. `is_better_than` takes a step for each summed level, and for each distinct amount on a worst-first one. `compare` also reads all of the deciding level's penalties. A score's memory, and the time to copy it, as `plus` and `minus` may, follow what it holds now.
-
 ## Overshoot
 A search often starts from a plan that's worse than the bounds allow for. `Flattener(levels, accept_overshoot: true)` also flattens a score whose total on the **top level** is above its max or below its min. It has the same weights and limit as an ordinary flattener, and totals aren't clipped, so 80 broken rules still beat 88.
 
@@ -100,7 +98,26 @@ The last four fail with a `LabelError`, and refuse a label that contains a slash
 
 The fresh score has to have everything that still applies under those labels. Replacing Ann takes out `clash/Ann/Bob` too, and a nurse named `rest` would select every `rest/…` source.
 
-Preparing a score reads all of it, so do that once. After that, `select` and `replace` take time for the labels given and the penalties concerned, and a step for each level. The index takes memory in step with the sources' names. A plain `Score` has no index, and pays nothing for it.
+## Costs
+**Memory.** A score's memory, and the time to copy it, follow what it holds now, however large it once was. That goes for a prepared score too.
+- Spare room is given up once three quarters of it is empty, so a score that has shrunk can take a few times what a new one would.
+- Every score takes about 150 bytes for each of its top eight levels, even if they're empty. A lower level takes room only while it has penalties, so a breakdown of 5,000 people on 5,000 levels takes about 25 MB.
+- A prepared score's index takes memory in step with its sources' names, at a few hundred bytes for each label of each penalty. A plain `Score` has no index, and pays nothing for it.
+
+**Time.**
+- `penalize`, `add` and `subtract` take time for what changes, and not for what's already in the score. That's averaged over a run, since now and then a change grows or shrinks the score's room. `plus` and `minus` may first copy the whole score.
+- `is_better_than` takes a step for each summed level, and for each distinct amount on a worst-first one. `compare` also reads all of the deciding level's penalties.
+- Preparing a score reads all of it, so do that once. After that, `select` and `replace` take time for the labels given and the penalties concerned.
+- Adding, subtracting, comparing and replacing also take a step for each level, even an empty one. In a comparison, a step below the top eight levels costs about half as much again.
+- Putting a penalty in a prepared score, or taking one out, reads its source's name once for each of its labels. With 20,000 labels, that's about 30 ms.
+
+### Parallel searches
+Give each search its own `Levels`. Scores that come from one `Levels`, including copies of one prepared score, share a count of its users. Threads slow each other down by changing that count whenever they make or drop a score. So start each search like this, inside its own thread:
+
+    levels = Levels(start.levels.ranked.value)
+    var plan = IndexedScore(Score(levels).plus(start))
+
+Here `start` is the `Score` that they all begin from, such as a prepared score's `score`. Make the search's fresh scores from its own `levels` too. Those are equal to the original ones, so the results still compare and mix with each other.
 
 ## What's proved
 **Levels and order**
@@ -133,7 +150,7 @@ Preparing a score reads all of it, so do that once. After that, `select` and `re
 - Every number from `flatten` is each total times its weight, added up. It's never further from zero than the limit, however large the totals are.
 - Of two scores that get numbers, the better gets the smaller one, and only a tie gets the same one.
 
-Nothing in the package overflows or panics, as long as memory lasts. A flattener's `limit` has to be above zero, and passing one that isn't panics at your call.
+Nothing in the package overflows or panics, as long as memory lasts, so a program that says `must not panic` can be released, whichever calls it makes. A flattener's `limit` has to be above zero. Passing one that isn't panics at your call, so such a program has to rule that out.
 
 The proofs rely on Stet's own lists, maps, sets, sorting and splitting of text working as its library says. They start from the `Level` records, and stop at the values that the calls return. So they don't cover printing, or what another tool does with the `weights`.
 
@@ -141,8 +158,10 @@ The proofs rely on Stet's own lists, maps, sets, sorting and splitting of text w
 - The printed text of each comparison and each error.
 - That `Level.summed`, `Level.bounded` and `Level.worst_first` make the levels that they say, and the defaults for `min`, `count`, `limit` and `accept_overshoot`.
 - That each call copes with 200,000 levels, sources or amounts, and that selecting and replacing stay quick among 200,000 sources. Nothing about speed or memory is proved.
+- That a score which has shrunk, a breakdown by seniority and a source with 20,000 labels take as little memory as [Costs](#costs) says. The times there were measured by hand.
+- That parallel searches, set up as above, give the same results as searches that run in turn.
 - Which error comes first, when a call on labels has several faults, and that the index forgets labels that are out of use.
 - That no more overshoot could be accepted, since every number within the limit already belongs to a score.
-- The demo, and the example above, which test/new-user.sh runs in a new project.
+- The demo, and the example above, which test/new-user.sh releases in a new project under `must not panic`. test/strict-user.sh does the same for a program that makes every call.
 
-The tests also compare the package with a plain model, in case the code and a claim share a mistake. That covers penalizing, adding, subtracting, listing, comparing, selecting, replacing and grouping, on up to five levels of any kinds, with amounts and counts up to `Int.max_value()`.
+The tests also compare the package with a plain model, in case the code and a claim share a mistake. That covers penalizing, adding, subtracting, listing, comparing, selecting, replacing and grouping, on up to five levels of any kinds, at the top or below unused ones, with amounts and counts up to `Int.max_value()`.

@@ -2,7 +2,8 @@
 
 part of layered
 
-// Adds another score's penalties. The time that it takes depends only on the other score's size.
+// Adds another score's penalties. On average, the time that it takes depends only on the other
+// score's size.
 pub fn Score.add(edit self, other: Score) fails ScoreError {
   claim succeeds == (old self).can_add(other, 1)
   claim if succeeds { @is_sum(old self, other, 1) } else { identical(self, old self) }
