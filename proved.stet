@@ -138,6 +138,7 @@ pub fn groups_add_up_to_the_score(score: Score, position: Int) -> Bool {
   groups = score.break_down(position)
   var sum = Score(score.levels)
   for at, group in groups {
+    // The sum has just the penalties of the groups so far.
     invariant sum.is_part_in(groups[..at], score, position)
 
     spec before = sum

@@ -121,13 +121,7 @@ pub proof fn same_layers_are_equal(a: Layers, b: Layers) {
 
   prove every rank, layer in a.lower { b.lower.get(rank) is some(same) and layer == same } by {
     prove a.at(rank) == b.at(rank)
-    prove not b.at(rank).counts.is_empty()
   }
 
-  prove every rank, _ in b.lower { a.lower.has(rank) } by {
-    prove a.at(rank) == b.at(rank)
-    prove not a.at(rank).counts.is_empty()
-  }
-
-  prove a.lower == b.lower
+  prove every rank, _ in b.lower { a.lower.has(rank) } by { prove a.at(rank) == b.at(rank) }
 }

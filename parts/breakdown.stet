@@ -91,6 +91,7 @@ fn Score.by_group(self, position: Position) -> Map<Text, Score> {
 
     layer = @layers.at(rank)
     for kind, count in layer.counts {
+      // A group is only made for a penalty, so none is empty.
       invariant every _, score in scores { score.levels == @levels and score.has_penalties() }
       invariant every name: Text {
         every place: Place {

@@ -253,6 +253,8 @@ proof fn first_unequal_item_decides(
   } else {
     spec amount = max(amount_in(left[at]), amount_in(right[at]))
     prove left[at] < right[at]
+
+    // A key whose item is for a smaller amount has none of this one.
     prove count_at(a.counts, amount) == if amount_in(left[at]) == amount { -left[at].1 } else { 0 }
     prove count_at(b.counts, amount)
       == if amount_in(right[at]) == amount { -right[at].1 } else { 0 }
