@@ -131,6 +131,7 @@ Here `start` is the `Score` that they all begin from, such as a prepared score's
 **Changing and reading a score**
 - `penalize` adds just the penalty that it's given. It's refused only for an unknown level, a negative amount or an overflow.
 - A score that could be added can be subtracted again, which restores the original exactly, and the same holds the other way round. Adding and subtracting are refused only for different levels or an overflow.
+- Two scores are `==` just if they have the same levels, penalties and credits, however they grew and shrank.
 - A refused change leaves the score as it was, and gives a true reason. The error names the level that's unknown, the amount that's negative, or a source whose penalties would overflow.
 - `penalties` lists every penalty and credit in the score once, and nothing else. They're in order of level, then largest amount, then source. `total` is the exact sum of a level's penalties, less its credits, and is refused only for an unknown level.
 

@@ -12,6 +12,13 @@ pub proof fn levels_are_equal_if_declared_alike(a: Levels, b: Levels) {
   claim (a == b) == (a.ranked == b.ranked)
 }
 
+// The laws below say "exactly" with ==. That ignores the room that a score keeps, and nothing else.
+pub proof fn scores_are_equal_just_if_their_penalties_are(a: Score, b: Score) {
+  claim (a == b) == a.has_same_penalties(b)
+
+  if a.has_same_penalties(b) { same_penalties_are_equal(a, b) }
+}
+
 // Whatever could be added can be subtracted again, which restores the original exactly.
 pub fn subtracting_undoes_adding(original: Score, other: Score) -> Bool {
   claim succeeds and result
