@@ -1,7 +1,6 @@
 // The penalties on one level of a score. The sums that comparisons need are kept beside them, so a
 // change costs the same however many penalties there are.
 
-import hint
 import ./room { Room }
 
 // Penalties with the same source and amount can't be told apart, so they're only counted.
@@ -145,7 +144,6 @@ pub fn Layer.change_count(edit self, kind: Kind, change: Int) fails Overflow {
 
   @total += i128(kind.amount) * change
   if count == 0 and @room.should_shrink(@counts.size) {
-    hint.cold_path()
     @counts.shrink_to_fit()
     @counts_by_amount.shrink_to_fit()
   }
