@@ -163,6 +163,6 @@ The proofs rely on Stet's own lists, maps, sets, sorting and splitting of text w
 - That parallel searches, set up as above, give the same results as searches that run in turn.
 - Which error comes first, when a call on labels has several faults, and that the index forgets labels that are out of use.
 - That no more overshoot could be accepted, since every number within the limit already belongs to a score.
-- The demo, and the example above, which test/new-user.sh releases in a new project under `must not panic`. test/strict-user.sh does the same for a program that makes every call.
+- The demo, and the example above, which test/example.sh runs. slow/new-user.sh releases it in a new project under `must not panic`, and slow/strict-user.sh does the same for a program that makes every call. Run those two by hand, from this folder.
 
 The tests also compare the package with a plain model, in case the code and a claim share a mistake. That covers penalizing, adding, subtracting, listing, comparing, selecting, replacing and grouping, on up to five levels of any kinds, at the top or below unused ones, with amounts and counts up to `Int.max_value()`.
