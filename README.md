@@ -159,7 +159,7 @@ The proofs rely on Stet's own lists, maps, sets, sorting and splitting of text w
 - The printed text of each comparison and each error.
 - That `Level.summed`, `Level.bounded` and `Level.worst_first` make the levels that they say, and the defaults for `min`, `count`, `limit` and `accept_overshoot`.
 - That each call copes with 200,000 levels, sources or amounts, and that selecting and replacing stay quick among 200,000 sources. Nothing about speed or memory is proved.
-- That a score which has shrunk, a breakdown by seniority and a source with 20,000 labels take as little memory as [Costs](#costs) says. The times there were measured by hand.
+- That a score which has shrunk, a breakdown by seniority and a source with 20,000 labels take little memory. The figures under [Costs](#costs) were measured by hand.
 - That parallel searches, set up as above, give the same results as searches that run in turn.
 - Which error comes first, when a call on labels has several faults, and that the index forgets labels that are out of use.
 - That no more overshoot could be accepted, since every number within the limit already belongs to a score.
