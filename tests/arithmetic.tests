@@ -1,5 +1,5 @@
 import layered { Level, Levels, Penalty, Score }
-import ./helpers { Entry, rota, score_of }
+import ./helpers { Entry, rota, score_of, seniority }
 
 test "a sum has the penalties of both scores" (a: List<Entry>, b: List<Entry>) {
   expect score_of(a).plus(score_of(b)) == score_of(a + b)
@@ -33,6 +33,18 @@ test "an overflow on the last level leaves the first unchanged" {
   expect score.add(big) fails :overflow("Bob")
   expect score.subtract(rota([]).minus(big)) fails :overflow("Bob")
   expect score == big
+}
+
+test "an overflow on the tenth level leaves the others unchanged" {
+  var score = Score(seniority(10))
+  score.penalize("n1", "Ann", 1)
+  score.penalize("n9", "Cy", 2)
+  score.penalize("n10", "Bob", 9223372036854775807)
+  before = copy score
+  expect score.add(score) fails :overflow("Bob")
+  expect score == before
+  score.subtract(score)
+  expect score == Score(seniority(10))
 }
 
 test "scores with different levels don't mix" {

@@ -1,4 +1,4 @@
-import layered { Group, Score }
+import layered { Group, Level, Levels, Score }
 import ./helpers { seniority, sources, totals, ward, whole_ward }
 
 fn summary(score: Score, position: Int) -> List<Text> {
@@ -63,4 +63,16 @@ test "groups on different levels of many are in order of their highest level tha
   score.penalize("n5000", "wish/Di", 1)
   score.penalize("n5000", "wish/Bob", 1)
   expect names(score, 2) == ["Bob", "Di", "Cy", "Ed", "Ann"]
+}
+
+test "groups on low worst-first levels are in order of their worst penalties and credits" {
+  var score = Score(Levels(List.filled_by(10, rank => Level.worst_first("n{rank + 1}"))))
+  score.penalize("n8", "w/Ed", 1)
+  score.penalize("n9", "w/Di", 5)
+  score.penalize("n9", "w/Cy", 5)
+  score.penalize("n9", "w/Bob", 4, count: 3)
+  score.penalize("n9", "w/Ann", 1, count: -1)
+  score.penalize("n10", "w/Cy", 1, count: -1)
+  score.penalize("n10", "w/Ann", 9)
+  expect names(score, 2) == ["Ed", "Di", "Cy", "Bob", "Ann"]
 }

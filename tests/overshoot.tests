@@ -141,3 +141,18 @@ test "from best to worst, the accepted scores take each number within the limit 
 
   expect numbers == List.filled_by(61, at => at - 30)
 }
+
+test "of ten levels, only the top one can overshoot" {
+  levels = Levels(List.filled_by(10, rank => Level.bounded("n{rank + 1}", max: 9)))
+  (ordinary, lenient) = (Flattener(levels), Flattener(levels, accept_overshoot: true))
+  var score = with_totals([1, 0, 0, 0, 0, 0, 0, 2, 3, 4], levels)
+  expect ordinary.flatten(score) == 1_000_000_234 and lenient.flatten(score) == 1_000_000_234
+
+  score.penalize("n1", "Bob", 11)
+  expect ordinary.flatten(score) fails :out_of_bounds("n1")
+  expect lenient.flatten(score) == 12_000_000_234
+
+  score.penalize("n9", "Bob", 7)
+  expect ordinary.flatten(score) fails :out_of_bounds("n9")
+  expect lenient.flatten(score) fails :out_of_bounds("n9")
+}

@@ -1,5 +1,5 @@
-import layered { IndexedScore, Level, Levels, Reason, Score }
-import ./helpers { fresh_pair, totals, ward, whole_ward }
+import layered { Group, IndexedScore, Level, Levels, Reason, Score }
+import ./helpers { fresh_pair, rota, totals, ward, whole_ward }
 
 test "replacing returns what was selected, and replacing with that undoes it" {
   var indexed = IndexedScore(whole_ward())
@@ -62,4 +62,36 @@ test "what's replaced under one label is gone from its other labels too" {
   indexed.replace(["Ann"], ward([("rules", "clash/Cat/Ann", 1)]))
   expect indexed.select(["clash"]) == ward([("rules", "clash/Cat/Ann", 1)])
   expect indexed.select(["Bob"]) == ward([("hours", "load/Bob", 44), ("wishes", "late/Bob/sun", 5)])
+}
+
+// The index copies a name of up to 64 bytes, and shares a longer one.
+test "names of 64 and 65 bytes are selected and replaced alike" {
+  (shorter, longer) = ("x".repeat(55), "x".repeat(56))
+  score = rota([("rules", "load/Ann/{shorter}", 1), ("rules", "load/Ann/{longer}", 2)])
+  var indexed = IndexedScore(score)
+  expect indexed.select(["Ann"]).total("rules") == 3
+  removed = indexed.replace([longer], rota([]))
+  expect indexed.select(["Ann"]).total("rules") == 1
+  indexed.replace([longer], removed)
+  expect indexed.score == score and indexed.select(["Ann"]) == score
+}
+
+test "a label selects more than its group, so replacing it with its group loses the rest" {
+  (clash, load) = (rota([("rules", "clash/Ann/Bob", 2)]), rota([("overtime", "load/Bob", 4)]))
+  var indexed = IndexedScore(clash.plus(load))
+  groups = indexed.score.break_down(2)
+  expect groups == [Group { name: "Ann", score: clash }, Group { name: "Bob", score: load }]
+  expect indexed.replace(["Bob"], groups[1].score) == clash.plus(load)
+  expect indexed.score == load
+  expect indexed.select(["Ann"]) == rota([])
+}
+
+test "a prepared score with no levels has nothing to select, replace or group" {
+  empty = Score(Levels([]))
+  var indexed = IndexedScore(empty)
+  expect indexed.select(["Ann"]) == empty
+  expect indexed.replace(["Ann"], empty) == empty
+  expect indexed.score.break_down(1) == []
+  expect indexed.score.compare_by(indexed.score, 1) == :tie
+  expect indexed.penalize("rules", "Ann", 1) fails :unknown_level("rules")
 }

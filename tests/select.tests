@@ -1,5 +1,5 @@
 import layered { IndexedScore, Level, Levels, Score }
-import ./helpers { sources, totals, ward, whole_ward }
+import ./helpers { rota, sources, totals, ward, whole_ward }
 
 test "a label selects its penalties in any position" {
   bob = IndexedScore(whole_ward()).select(["Bob"])
@@ -43,6 +43,19 @@ test "selecting sees the penalties and credits that came after the score was pre
   expect indexed.select(["Cat"])
     == ward([("hours", "load/Cat", 30), ("wishes", "late/Cat", 2)])
       .minus(ward([("rules", "clash/Cat", 4)]))
+}
+
+test "selecting follows a count that's left alone, and then goes down through zero" {
+  one = rota([("wishes", "late/Ann", 5)])
+  two = one.plus(one)
+  var indexed = IndexedScore(two)
+  for source in ["late/Ann", "late/Bob"] { indexed.penalize("wishes", source, 5, count: 0) }
+  expect indexed.score == two and indexed.select(["late"]) == two
+
+  for left in [one, rota([]), rota([]).minus(one)] {
+    indexed.penalize("wishes", "late/Ann", 5, count: -1)
+    expect indexed.select(["late"]) == left
+  }
 }
 
 test "a prepared score refuses the changes that a plain one does" {
