@@ -13,6 +13,6 @@ import ./core/layer {
 import ./core/layers { Layers, same_layers_are_equal }
 
 part parts/levels, parts/score, parts/arithmetic, parts/order, parts/comparison, parts/flatten
-part parts/labels, parts/indexed, parts/breakdown
+part parts/labels, parts/indexed, parts/breakdown, parts/sorting
 part proofs/arithmetic, proofs/order, proofs/comparison, proofs/flatten
-part proofs/indexed, proofs/breakdown
+part proofs/indexed, proofs/breakdown, proofs/sorting
