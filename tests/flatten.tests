@@ -1,16 +1,11 @@
 import layered { Flattener, Level, Levels, Score }
+import ./helpers { with_totals }
 
 // Levels named "0", "1" and so on, from each one's min and max.
 fn bounded(ranges: [(Int, Int)]) -> Levels {
   Levels(List.filled_by(ranges.size, rank => {
     Level.bounded("{rank}", max: ranges[rank].1, min: ranges[rank].0)
   }))
-}
-
-fn with_totals(levels: Levels, totals: [Int]) -> Score {
-  var score = Score(levels)
-  for rank, total in totals { score.penalize("{rank}", "Ann", 1, count: total) }
-  score
 }
 
 test "each weight is one more than the levels below can differ by" {

@@ -4,11 +4,29 @@ pub fn rota_levels() -> Levels {
   Levels([Level.summed("rules"), Level.worst_first("overtime"), Level.summed("wishes")])
 }
 
+// Adds the penalties one call at a time, in the order given.
+pub fn score_with(levels: Levels, penalties: [Penalty]) -> Score {
+  var score = Score(levels)
+  for each in penalties {
+    score.penalize(each.level, each.source, each.amount, each.count)
+  }
+
+  score
+}
+
+// A score with these totals, from the top level down.
+pub fn with_totals(levels: Levels, totals: [Int]) -> Score {
+  score_with(levels, List.filled_by(totals.size, rank => {
+    Penalty { level: levels.ranked[rank].name, source: "Ann", amount: 1, count: totals[rank] }
+  }))
+}
+
 // A score on the rota's levels, from each penalty's level, source and amount.
 pub fn rota(penalties: [(Str, Str, Int)]) -> Score {
-  var score = Score(rota_levels())
-  for (level, source, amount) in penalties { score.penalize(level, source, amount) }
-  score
+  score_with(
+    rota_levels(),
+    penalties.map(((level, source, amount)) => Penalty { level, source, amount, count: 1 }),
+  )
 }
 
 // Generated penalties have only a few levels, sources and amounts, so that they often meet.
@@ -26,42 +44,27 @@ pub fn penalties_of(entries: [Entry]) -> List<Penalty> {
   })
 }
 
-pub fn score_of(entries: [Entry]) -> Score {
-  var score = rota([])
-  for each in penalties_of(entries) {
-    score.penalize(each.level, each.source, each.amount, each.count)
-  }
+pub fn score_of(entries: [Entry]) -> Score { score_with(rota_levels(), penalties_of(entries)) }
 
-  score
-}
-
-// A score on a ward's levels, from each penalty's level, source and amount.
-pub fn ward(penalties: [(Str, Str, Int)]) -> Score {
-  levels = Levels([Level.summed("rules"), Level.worst_first("hours"), Level.summed("wishes")])
-  var score = Score(levels)
-  for (level, source, amount) in penalties { score.penalize(level, source, amount) }
-  score
-}
-
-pub fn whole_ward() -> Score {
-  ward([
+pub fn whole_rota() -> Score {
+  rota([
     ("rules", "clash/Ann/Bob", 2),
     ("rules", "rest/Ann/mon", 1),
     ("rules", "rest/Cat/tue", 3),
-    ("hours", "load/Ann", 40),
-    ("hours", "load/Bob", 44),
-    ("hours", "load/Cat", 36),
+    ("overtime", "load/Ann", 40),
+    ("overtime", "load/Bob", 44),
+    ("overtime", "load/Cat", 36),
     ("wishes", "late/Bob/sun", 5),
     ("wishes", "budget", 7),
   ])
 }
 
-// Ann's and Bob's part of the ward after a move.
+// Ann's and Bob's part of the rota after a move.
 pub fn fresh_pair() -> Score {
-  ward([
+  rota([
     ("rules", "rest/Bob/wed", 1),
-    ("hours", "load/Ann", 42),
-    ("hours", "load/Bob", 42),
+    ("overtime", "load/Ann", 42),
+    ("overtime", "load/Bob", 42),
     ("wishes", "late/Ann/sun", 90),
   ])
 }

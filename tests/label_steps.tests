@@ -2,6 +2,7 @@
 // label selects and how every position groups.
 
 import layered { IndexedScore, Level, Levels, Penalty, Score }
+import ./helpers { score_with }
 import ./model
 import ./steps { Change, LevelKinds, Unused, below, levels_of }
 
@@ -44,15 +45,6 @@ fn penalties_in(batch: [Labeled], levels: [Level]) -> List<Penalty> {
   model.penalties(levels, held)
 }
 
-fn score_with(penalties: [Penalty], levels: Levels) -> Score {
-  var score = Score(levels)
-  for each in penalties {
-    score.penalize(each.level, each.source, each.amount, each.count)
-  }
-
-  score
-}
-
 // A prepared score, and the model of it.
 data Pair { levels: List<Level>, unused: Unused, real: IndexedScore, plain: List<Penalty> }
 
@@ -66,11 +58,11 @@ fn Pair.take_step(edit self, step: Step) {
       )
     }
     :add(batch) => {
-      other = score_with(penalties_in(batch, @levels), below(@unused, @levels))
+      other = score_with(below(@unused, @levels), penalties_in(batch, @levels))
       @change(other.penalties(), (edit real) => real.add(other))
     }
     :subtract(batch) => {
-      other = score_with(penalties_in(batch, @levels), below(@unused, @levels))
+      other = score_with(below(@unused, @levels), penalties_in(batch, @levels))
       @change(model.negated(other.penalties()), (edit real) => real.subtract(other))
     }
     :replace(labels, batch) => @replace(words(labels), penalties_in(batch, @levels))
@@ -93,7 +85,7 @@ fn Pair.change<E>(edit self, added: [Penalty], call: fn(edit IndexedScore) fails
 
 fn Pair.replace(edit self, labels: [Text], penalties: [Penalty]) {
   before = copy @real.score
-  fresh = score_with(penalties, below(@unused, @levels))
+  fresh = score_with(below(@unused, @levels), penalties)
   strays = penalties.map(each => each.source).filter(each => not model.has_any_label(each, labels))
   removed = @real.replace(labels, fresh) catch error {
     expect error is :stray_source(source) and strays.has(source)
@@ -115,7 +107,7 @@ fn Pair.expect_agreement(self, earlier: Pair) {
   expect @real.score.penalties() == @plain
   for label in words(Label.all) {
     expect @real.select([label])
-      == score_with(model.select(@plain, [label]), below(@unused, @levels))
+      == score_with(below(@unused, @levels), model.select(@plain, [label]))
   }
 
   for position in 1..=4 {
@@ -133,7 +125,7 @@ fn take_steps(kinds: LevelKinds, start: Batch, steps: Steps, unused: Unused = 0)
   var pair = Pair {
     levels,
     unused,
-    real: IndexedScore(score_with(plain, below(unused, levels))),
+    real: IndexedScore(score_with(below(unused, levels), plain)),
     plain,
   }
 

@@ -1,8 +1,8 @@
 import layered { Group, IndexedScore, Level, Levels, Reason, Score }
-import ./helpers { fresh_pair, rota, totals, ward, whole_ward }
+import ./helpers { fresh_pair, rota, totals, whole_rota }
 
 test "replacing returns what was selected, and replacing with that undoes it" {
-  var indexed = IndexedScore(whole_ward())
+  var indexed = IndexedScore(whole_rota())
   selected = indexed.select(["Ann", "Bob"])
   removed = indexed.replace(["Ann", "Bob"], fresh_pair())
   expect removed == selected
@@ -11,45 +11,45 @@ test "replacing returns what was selected, and replacing with that undoes it" {
   expect indexed.select(["Ann", "Bob"]) == fresh_pair()
 
   expect indexed.replace(["Ann", "Bob"], removed) == fresh_pair()
-  expect indexed.score == whole_ward()
+  expect indexed.score == whole_rota()
 }
 
 test "the fresh score stands against the selected one as the new score does against the old" {
-  var indexed = IndexedScore(whole_ward())
+  var indexed = IndexedScore(whole_rota())
   removed = indexed.replace(["Ann", "Bob"], fresh_pair())
   expect fresh_pair().compare(removed) is :better(Reason { level: "rules", left: 1, right: 3, .. })
-  expect indexed.score.compare(whole_ward())
+  expect indexed.score.compare(whole_rota())
     is :better(Reason { level: "rules", left: 4, right: 6, .. })
 }
 
 test "a fresh source with none of the labels is refused, and nothing changes" {
-  var indexed = IndexedScore(whole_ward())
-  fresh = ward([("hours", "load/Cat", 30), ("hours", "load/Ann", 46)])
+  var indexed = IndexedScore(whole_rota())
+  fresh = rota([("overtime", "load/Cat", 30), ("overtime", "load/Ann", 46)])
   expect indexed.replace(["Cat"], fresh) fails :stray_source("load/Ann")
-  expect indexed.replace(["Cat"], ward([]).minus(fresh)) fails :stray_source("load/Ann")
-  expect indexed.score == whole_ward()
-  expect indexed.select(["Cat"]) == IndexedScore(whole_ward()).select(["Cat"])
+  expect indexed.replace(["Cat"], rota([]).minus(fresh)) fails :stray_source("load/Ann")
+  expect indexed.score == whole_rota()
+  expect indexed.select(["Cat"]) == IndexedScore(whole_rota()).select(["Cat"])
 }
 
 test "a slash is refused first, and then different levels" {
-  var indexed = IndexedScore(whole_ward())
+  var indexed = IndexedScore(whole_rota())
   var other = Score(Levels([Level.summed("rules")]))
   other.penalize("rules", "Dan", 1)
   expect indexed.replace(["Ann", "load/Ann"], other) fails :slash_in_label("load/Ann")
   expect indexed.replace(["Ann"], other) fails :different_levels
-  expect indexed.score == whole_ward()
+  expect indexed.score == whole_rota()
 }
 
 test "with no labels, only an empty score can be put in" {
-  var indexed = IndexedScore(whole_ward())
-  expect indexed.replace([], ward([])) == ward([])
-  expect indexed.replace([], ward([("wishes", "budget", 7)])) fails :stray_source("budget")
-  expect indexed.score == whole_ward()
+  var indexed = IndexedScore(whole_rota())
+  expect indexed.replace([], rota([])) == rota([])
+  expect indexed.replace([], rota([("wishes", "budget", 7)])) fails :stray_source("budget")
+  expect indexed.score == whole_rota()
 }
 
 test "replacing is never refused for overflow" {
-  penalty = ward([("rules", "cost/Ann", 9223372036854775807)])
-  credit = ward([]).minus(penalty)
+  penalty = rota([("rules", "cost/Ann", 9223372036854775807)])
+  credit = rota([]).minus(penalty)
   var indexed = IndexedScore(credit)
   expect indexed.replace(["Ann"], penalty) == credit
   expect indexed.score == penalty
@@ -58,10 +58,11 @@ test "replacing is never refused for overflow" {
 }
 
 test "what's replaced under one label is gone from its other labels too" {
-  var indexed = IndexedScore(whole_ward())
-  indexed.replace(["Ann"], ward([("rules", "clash/Cat/Ann", 1)]))
-  expect indexed.select(["clash"]) == ward([("rules", "clash/Cat/Ann", 1)])
-  expect indexed.select(["Bob"]) == ward([("hours", "load/Bob", 44), ("wishes", "late/Bob/sun", 5)])
+  var indexed = IndexedScore(whole_rota())
+  indexed.replace(["Ann"], rota([("rules", "clash/Cat/Ann", 1)]))
+  expect indexed.select(["clash"]) == rota([("rules", "clash/Cat/Ann", 1)])
+  expect indexed.select(["Bob"])
+    == rota([("overtime", "load/Bob", 44), ("wishes", "late/Bob/sun", 5)])
 }
 
 // The index copies a name of up to 64 bytes, and shares a longer one.

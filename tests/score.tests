@@ -1,5 +1,5 @@
 import layered { Penalty }
-import ./helpers { rota }
+import ./helpers { rota, rota_levels, score_with }
 
 test "a score lists its penalties by level, then amount, then source" {
   score = rota([
@@ -29,12 +29,7 @@ test "the largest amounts, counts and credits are listed too" {
     Penalty { level: "wishes", source: "Ann", amount: 1, count: -most },
   ]
 
-  var score = rota([])
-  for each in reverse listed {
-    score.penalize(each.level, each.source, each.amount, each.count)
-  }
-
-  expect score.penalties() == listed
+  expect score_with(rota_levels(), listed.reversed()).penalties() == listed
 }
 
 test "names that differ at all are different sources" {

@@ -2,7 +2,7 @@
 // the square of the input runs past a test's limit on steps, however fast the machine is.
 
 import layered { Flattener, Group, IndexedScore, Level, Levels, Penalty, Score }
-import ./helpers { totals, ward }
+import ./helpers { rota, score_with, totals }
 
 const many = 200_000
 
@@ -10,9 +10,7 @@ const many = 200_000
 // between. They have to be in the order that a score lists them.
 fn use_every_call(levels: Levels, penalties: [Penalty], sources_to_blame: Int) {
   empty = Score(levels)
-  var score = Score(levels)
-  for each in penalties { score.penalize(each.level, each.source, each.amount) }
-
+  var score = score_with(levels, penalties)
   expect score.penalties() == penalties
   expect levels.ranked.sum(level => Int(score.total(level.name)))
     == penalties.sum(each => each.amount)
@@ -82,10 +80,10 @@ test "a small move costs little, however large the score that it's added to" {
 }
 
 fn nurse_score(nurse: Int, amount: Int) -> Score {
-  ward([
+  rota([
     ("rules", "rest/n{nurse}/mon", amount),
     ("rules", "rest/n{nurse}/tue", amount),
-    ("hours", "load/n{nurse}", amount),
+    ("overtime", "load/n{nurse}", amount),
     ("wishes", "late/n{nurse}/sat", amount),
     ("wishes", "late/n{nurse}/sun", amount),
   ])
@@ -95,19 +93,19 @@ fn nurse_score(nurse: Int, amount: Int) -> Score {
 const nurses = many / 5
 
 test "selecting and replacing cost little among many sources, with other changes in between" {
-  var score = ward([])
+  var score = rota([])
   for nurse in 0..nurses { score.add(nurse_score(nurse, nurse + 1)) }
 
   var indexed = IndexedScore(score)
   for nurse in 0..nurses {
-    extra = ward([("wishes", "late/n{nurse}/fri", 1)])
+    extra = rota([("wishes", "late/n{nurse}/fri", 1)])
     indexed.add(extra)
     indexed.penalize("wishes", "late/n{nurse}/fri", 1)
     indexed.subtract(extra)
     expect indexed.replace(["n{nurse}"], nurse_score(nurse, 1)).total("wishes") == 2 * nurse + 3
 
     // Many sources have had this label, but none has it now.
-    expect indexed.select(["fri"]) == ward([])
+    expect indexed.select(["fri"]) == rota([])
   }
 
   expect totals(indexed.score) == [2 * nurses, nurses, 2 * nurses]
@@ -115,34 +113,34 @@ test "selecting and replacing cost little among many sources, with other changes
 
 test "selecting and replacing cope with many labels, and with one that's given many times" {
   labels = List.filled_by(many, at => "n{at}") + List.filled<Text>(many, "load")
-  var score = ward([])
-  for at in 0..many { score.penalize("hours", "load/n{at}", 8) }
+  var score = rota([])
+  for at in 0..many { score.penalize("overtime", "load/n{at}", 8) }
 
   var indexed = IndexedScore(score)
   expect indexed.replace(labels, score) == score
-  expect indexed.replace(["load"], ward([])) == score
-  expect indexed.score == ward([])
+  expect indexed.replace(["load"], rota([])) == score
+  expect indexed.score == rota([])
 }
 
 // The large group sorts last, so a sort may compare it with each of the others.
 test "grouping copes with many groups beside one that has many amounts" {
-  var score = ward([])
-  for amount in 1..=many / 2 { score.penalize("hours", "load/pool", amount) }
-  for at in 1..=many / 2 { score.penalize("hours", "load/n{at}", many + at % 2) }
+  var score = rota([])
+  for amount in 1..=many / 2 { score.penalize("overtime", "load/pool", amount) }
+  for at in 1..=many / 2 { score.penalize("overtime", "load/n{at}", many + at % 2) }
 
   groups = score.break_down(2)
   expect groups.size == many / 2 + 1
   expect groups.first()?.name == "n1" and groups.last()?.name == "pool"
-  expect score.compare_by(ward([]), 2) is :worse(reason) and reason.sources.size == many / 4
+  expect score.compare_by(rota([]), 2) is :worse(reason) and reason.sources.size == many / 4
 }
 
 test "selecting and replacing cope with one source that has many amounts" {
-  var score = ward([])
-  for amount in 1..=many { score.penalize("hours", "load/Ann", amount) }
+  var score = rota([])
+  for amount in 1..=many { score.penalize("overtime", "load/Ann", amount) }
 
   var indexed = IndexedScore(score)
   expect indexed.select(["Ann"]) == score
-  expect indexed.replace(["load"], ward([])) == score
+  expect indexed.replace(["load"], rota([])) == score
 }
 
 test "the calls on labels cope with many levels" {
