@@ -1,5 +1,6 @@
 import layered { Level, Levels, Penalty, Score }
-import ./helpers { Entry, rota, score_of, seniority }
+import ./generated { Entry, score_of }
+import ./helpers { rota, seniority }
 
 test "a sum has the penalties of both scores" (a: List<Entry>, b: List<Entry>) {
   expect score_of(a).plus(score_of(b)) == score_of(a + b)

@@ -1,6 +1,6 @@
 import layered { Level, Levels, Reason, Score, Share }
-import ./helpers { Entry, LevelName, penalties_of, rota, rota_levels, score_of }
-import ./model
+import ./generated { Entry, each_contest }
+import ./helpers { rota }
 
 test "a summed level names the sources that differ, with the most to blame first" {
   a = rota([
@@ -88,11 +88,9 @@ test "the model agrees on the level, and the sources account for the whole gap" 
   a: List<Entry>,
   b: List<Entry>,
 ) {
-  highest = Int(each(LevelName.all))
-  left = a.filter(entry => Int(entry.level) >= highest)
-  right = b.filter(entry => Int(entry.level) >= highest)
-  comparison = score_of(left).compare(score_of(right))
-  expect comparison == model.compare(rota_levels().ranked, penalties_of(left), penalties_of(right))
+  contest = each_contest(a, b)
+  comparison = contest.left.compare(contest.right)
+  expect comparison == contest.expected
   if comparison is :better(reason) | :worse(reason) {
     gaps = reason.sources.map(share => Int(share.left - share.right))
     expect gaps.sum() == reason.left - reason.right

@@ -29,23 +29,6 @@ pub fn rota(penalties: [(Str, Str, Int)]) -> Score {
   )
 }
 
-// Generated penalties have only a few levels, sources and amounts, so that they often meet.
-pub type LevelName = rules | overtime | wishes
-pub type Person = ann | bob | cat
-pub type SmallAmount = Int where 0 <= it <= 4
-pub data Entry { level: LevelName, person: Person, amount: SmallAmount, is_credit: Bool }
-
-pub fn penalties_of(entries: [Entry]) -> List<Penalty> {
-  entries.map(entry => Penalty {
-    level: entry.level.name,
-    source: entry.person.name,
-    amount: entry.amount,
-    count: if entry.is_credit { -1 } else { 1 },
-  })
-}
-
-pub fn score_of(entries: [Entry]) -> Score { score_with(rota_levels(), penalties_of(entries)) }
-
 pub fn whole_rota() -> Score {
   rota([
     ("rules", "clash/Ann/Bob", 2),

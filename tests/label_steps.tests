@@ -2,9 +2,9 @@
 // label selects and how every position groups.
 
 import layered { IndexedScore, Level, Levels, Penalty, Score }
+import ./generated { Change, LevelKinds, Unused, below, levels_of }
 import ./helpers { score_with }
 import ./model
-import ./steps { Change, LevelKinds, Unused, below, levels_of }
 
 // There are few labels, so that sources often share or repeat one. One is the start of another,
 // and one makes names that are too long for the index to copy.
@@ -46,7 +46,15 @@ fn penalties_in(batch: [Labeled], levels: [Level]) -> List<Penalty> {
 }
 
 // A prepared score, and the model of it.
-data Pair { levels: List<Level>, unused: Unused, real: IndexedScore, plain: List<Penalty> }
+data Pair {
+  // The levels that get penalties, which are all that the model has.
+  levels: List<Level>,
+  // The same below the unused ones. They're declared apart from the prepared score's own, so the
+  // steps also show that equal levels mix.
+  declared: Levels,
+  real: IndexedScore,
+  plain: List<Penalty>,
+}
 
 fn Pair.take_step(edit self, step: Step) {
   match step {
@@ -58,11 +66,11 @@ fn Pair.take_step(edit self, step: Step) {
       )
     }
     :add(batch) => {
-      other = score_with(below(@unused, @levels), penalties_in(batch, @levels))
+      other = score_with(@declared, penalties_in(batch, @levels))
       @change(other.penalties(), (edit real) => real.add(other))
     }
     :subtract(batch) => {
-      other = score_with(below(@unused, @levels), penalties_in(batch, @levels))
+      other = score_with(@declared, penalties_in(batch, @levels))
       @change(model.negated(other.penalties()), (edit real) => real.subtract(other))
     }
     :replace(labels, batch) => @replace(words(labels), penalties_in(batch, @levels))
@@ -85,7 +93,7 @@ fn Pair.change<E>(edit self, added: [Penalty], call: fn(edit IndexedScore) fails
 
 fn Pair.replace(edit self, labels: [Text], penalties: [Penalty]) {
   before = copy @real.score
-  fresh = score_with(below(@unused, @levels), penalties)
+  fresh = score_with(@declared, penalties)
   strays = penalties.map(each => each.source).filter(each => not model.has_any_label(each, labels))
   removed = @real.replace(labels, fresh) catch error {
     expect error is :stray_source(source) and strays.has(source)
@@ -106,8 +114,7 @@ fn Pair.replace(edit self, labels: [Text], penalties: [Penalty]) {
 fn Pair.expect_agreement(self, earlier: Pair) {
   expect @real.score.penalties() == @plain
   for label in words(Label.all) {
-    expect @real.select([label])
-      == score_with(below(@unused, @levels), model.select(@plain, [label]))
+    expect @real.select([label]) == score_with(@declared, model.select(@plain, [label]))
   }
 
   for position in 1..=4 {
@@ -124,7 +131,7 @@ fn take_steps(kinds: LevelKinds, start: Batch, steps: Steps, unused: Unused = 0)
   plain = penalties_in(start, levels)
   var pair = Pair {
     levels,
-    unused,
+    declared: below(unused, levels),
     real: IndexedScore(score_with(below(unused, levels), plain)),
     plain,
   }

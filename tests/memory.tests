@@ -3,7 +3,8 @@
 
 import layered { Group, IndexedScore, Level, Levels, Penalty, Score }
 import sim
-import ./helpers { LevelName, rota, seniority }
+import ./generated { LevelName }
+import ./helpers { rota, seniority }
 
 fn bytes_to_copy<T: Copy + Owned>(value: T) -> Int {
   var copies = List<T>()

@@ -1,6 +1,6 @@
 import layered { Level, Levels, Score }
-import ./helpers { Entry, LevelName, SmallAmount, penalties_of, rota, rota_levels, score_of }
-import ./model
+import ./generated { Entry, SmallAmount, each_contest }
+import ./helpers { rota }
 
 fn overtime(hours: [Int]) -> Score { rota(hours.map(amount => ("overtime", "Ann", amount))) }
 
@@ -44,10 +44,6 @@ test "scores with different levels can't be compared" {
 }
 
 test "the order agrees with a plain model" (a: List<Entry>, b: List<Entry>) {
-  // Leaving out the higher levels lets the lower ones decide.
-  highest = Int(each(LevelName.all))
-  left = a.filter(entry => Int(entry.level) >= highest)
-  right = b.filter(entry => Int(entry.level) >= highest)
-  expected = model.compare(rota_levels().ranked, penalties_of(left), penalties_of(right))
-  expect score_of(left).is_better_than(score_of(right)) == (expected is :better(_))
+  contest = each_contest(a, b)
+  expect contest.left.is_better_than(contest.right) == (contest.expected is :better(_))
 }

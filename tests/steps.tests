@@ -2,49 +2,8 @@
 // every size, and compares all that a user can see after each step.
 
 import layered { Level, Levels, Penalty, Score }
-import ./helpers { Person }
+import ./generated { Change, LevelKind, LevelKinds, Person, Unused, below, level_names, levels_of }
 import ./model
-
-pub type LevelKind = summed | bounded | worst_first
-pub type LevelKinds = List<LevelKind> where 1 <= it.size <= 5
-
-// Most numbers are one of a few, so that large penalties meet, tie and overflow as small ones do.
-pub type Number =
-  | one
-  | small(Offset)
-  | near_2_to_32(Offset)
-  | near_half(Offset)
-  | near_max(Offset)
-  | other(Natural)
-
-pub type Offset = Int where 0 <= it <= 3
-pub type Natural = Int where it >= 0
-
-fn Number.value(self) -> Int {
-  match self {
-    :one => 1
-    :small(offset) => offset
-    :near_2_to_32(offset) => (1 << 32) - 1 + offset
-    :near_half(offset) => Int.max_value() / 2 - 1 + offset
-    :near_max(offset) => Int.max_value() - offset
-    :other(number) => number
-  }
-}
-
-// One of the amount and the count is usually small, or nearly every change would overflow.
-pub type Sizes = large_amount(Number, Offset) | large_count(Offset, Number) | both(Number, Number)
-pub data Change { rank: u8, person: Person, sizes: Sizes, is_credit: Bool }
-
-pub fn Change.penalty(self, levels: [Level]) -> Penalty {
-  (amount, count): (Int, Int) = match @sizes {
-    :large_amount(large, small) => (large.value(), small)
-    :large_count(small, large) => (small, large.value())
-    :both(first, second) => (first.value(), second.value())
-  }
-
-  level = levels[@rank % levels.size].name
-  Penalty { level, source: @person.name, amount, count: if @is_credit { -count } else { count } }
-}
 
 // The first three change only the left score. A penalty on both sides, from different people, keeps
 // a level tied without its being the same, so that a lower one decides.
@@ -89,25 +48,6 @@ fn expect_agreement(levels: [Level], left: Pair, right: Pair) {
   comparison = model.compare(levels, left.plain, right.plain)
   expect left.real.compare(right.real) == comparison
   expect left.real.is_better_than(right.real) == (comparison is :better(_))
-}
-
-// The names aren't in alphabetical order, so that sorting by name can't pass for sorting by rank.
-const level_names: List<Text> = ["rules", "hours", "wishes", "cost", "travel"]
-
-pub fn levels_of(kinds: [LevelKind]) -> List<Level> {
-  List.filled_by(kinds.size, rank => match kinds[rank] {
-    :summed => Level.summed(level_names[rank])
-    :bounded => Level.bounded(level_names[rank], max: 3, min: -1)
-    :worst_first => Level.worst_first(level_names[rank])
-  })
-}
-
-// A score stores its top few levels in one way, and the rest in another. So the levels that a test
-// uses go below some that it doesn't.
-pub type Unused = Int where 0 <= it <= 10
-
-pub fn below(unused: Unused, levels: [Level]) -> Levels {
-  Levels(List.filled_by(unused, rank => Level.summed("unused {rank}")) + levels)
 }
 
 fn take_steps(kinds: [LevelKind], steps: [Step], unused: Unused = 0) {
