@@ -1,11 +1,13 @@
 #!/bin/sh
-# Does what README.md tells a new user to: adds the package to a project, and runs the example.
-# It's released under `must not panic`, since README.md says that nothing in the package panics.
+# Does what README.md tells a new user to: adds the package to a project, and runs each example.
+# They're released under `must not panic`, since README.md says that nothing in the package panics.
 set -eu
 
 package=$PWD
 work=$(mktemp -d)
 trap 'rm -rf "$work"' EXIT
+cd "$work"
+awk -f "$package/test/extract_examples.awk" "$package/README.md"
 stet new "$work/project" tool empty >/dev/null
 cd "$work/project"
 
@@ -15,13 +17,9 @@ if grep -i 'unproved' ../added; then
   exit 1
 fi
 
-echo 'must not panic' >src/main.stet
-awk '/^```/ { inside = ($0 == "```stet"); next } inside' "$package/README.md" >>src/main.stet
-
-# In the example, the comment above each print is what it prints.
-awk '/Console\.print/ { sub(/^ *\/\/ /, "", above); print above } { above = $0 }' \
-  src/main.stet >../expected
-stet release
-out/main >../printed
-test -s ../printed
-diff ../expected ../printed
+for example in ../example*.stet; do
+  { echo 'must not panic'; cat "$example"; } >src/main.stet
+  stet release
+  out/main >../printed
+  diff "${example%.stet}.expected" ../printed
+done

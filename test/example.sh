@@ -8,17 +8,17 @@ if grep -n '^ *proved require' layered.stet core/*.stet parts/*.stet proofs/*.st
   exit 1
 fi
 
+package=$PWD
 work=$(mktemp -d)
 trap 'rm -rf "$work"' EXIT
 cp -r package.stet layered.stet core parts proofs "$work"
-mkdir "$work/example"
-awk '/^```/ { inside = ($0 == "```stet"); next } inside' README.md |
-  sed 's,plan/layered,layered,' >"$work/example/main.stet"
+mkdir "$work/examples" "$work/run"
+cd "$work/examples"
+awk -f "$package/test/extract_examples.awk" "$package/README.md"
 cd "$work"
 
-# In the example, the comment above each print is what it prints.
-awk '/Console\.print/ { sub(/^ *\/\/ /, "", above); print above } { above = $0 }' \
-  example/main.stet >expected
-stet run example/main.stet >printed
-test -s printed
-diff expected printed
+for example in examples/*.stet; do
+  sed 's,plan/layered,layered,' "$example" >run/main.stet
+  stet run run/main.stet >printed
+  diff "${example%.stet}.expected" printed
+done
