@@ -4,6 +4,7 @@ pub module
 
 // An overflow has to be refused, and never left to a guard. Don't write a `proved require` in this
 // package, since a caller that reaches one can't be released under its own `must not panic`.
+// Overflow in core/layer.stet shows what to write in its place.
 must not panic
 
 import ./core/label_index { LabelIndex, Place, entry_for, has_label }

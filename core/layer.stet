@@ -28,6 +28,8 @@ pub type Layer {
     (@counts_by_amount.get(amount) else 0) == count_at(@counts, amount)
   }
 
+// This leaves out the ceiling, which remembers penalties that have gone. With it, adding a score
+// and then subtracting it wouldn't give back an equal one.
 pub Layer is Equal {
   fn equals(self, other: Layer) -> Bool {
     @counts == other.counts
@@ -114,14 +116,21 @@ fn is_above(amount: Int, worst: Int?) -> Bool {
   if worst is some(known) { amount > known } else { true }
 }
 
-pub fn Layer.has_room(self, kind: Kind, change: Int) -> Bool {
+// A change would make one kind's penalties, or its credits, add up to more than an Int holds.
+//
+// A caller that has already ruled this out ends its call with `catch _ { never }`, which the prover
+// shows can't be reached. A `proved require` here would be shorter, but then a program that uses
+// the package couldn't be released under its own `must not panic`.
+pub type Overflow {}
+
+// What that many of one kind add up to, without its sign. Returns none if that would overflow.
+fn extent_of(kind: Kind, count: Int) -> Int? { Int.of((i128(kind.amount) * count).abs()) }
+
+pub fn Layer.can_change_count(self, kind: Kind, change: Int) -> Bool {
   claim result == fits(kind, @count(kind) + change)
 
-  count = @count(kind).checked_add(change) else return false
-  (i128(kind.amount) * count).abs() <= Int.max_value()
+  @count(kind).checked_add(change) is some(count) and extent_of(kind, count) is not none
 }
-
-pub type Overflow {}
 
 pub fn Layer.change_count(edit self, kind: Kind, change: Int) fails Overflow {
   claim never panics
@@ -134,8 +143,9 @@ pub fn Layer.change_count(edit self, kind: Kind, change: Int) fails Overflow {
 
   proof sums_are_within(@counts, kind.amount)
   count = @count(kind).checked_add(change) else fail Overflow {}
-  extent = (i128(kind.amount) * count).abs()
-  if extent > @ceiling { @ceiling = Int.of(extent) else fail Overflow {} }
+  extent = extent_of(kind, count) else fail Overflow {}
+
+  @ceiling = max(@ceiling, extent)
   if count == 0 { @counts.swap_remove(kind) } else { @counts.set(kind, count) }
 
   edit at_amount = @counts_by_amount.get_or_insert(kind.amount, 0)
@@ -159,7 +169,7 @@ pub fn Layer.find_overflow(self, other: Layer, sign: Sign) -> Text? {
 
   if @ceiling <= Int.max_value() - other.ceiling { return none }
   for kind, count in other.counts {
-    if not @has_room(kind, sign * count) { return kind.source }
+    if not @can_change_count(kind, sign * count) { return kind.source }
   }
 
   none

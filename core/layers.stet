@@ -67,7 +67,7 @@ pub fn Layers.change_count(edit self, rank: Size, kind: Kind, change: Int) fails
   }
 }
 
-// A failure leaves the layers half changed, so make sure that there's room first.
+// A failure leaves the layers half changed, so check each of them for overflow first.
 pub fn Layers.add(edit self, other: Layers, sign: Sign) fails Overflow {
   require @size == other.size
   claim @size == old @size

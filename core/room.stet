@@ -1,5 +1,5 @@
-// Decides when a Map or a Set should give up its spare room. By itself, one keeps all that it
-// needed at its largest, and so does each of its copies.
+// Decides when a Map or a Set should give up its spare room, which is the memory that it no longer
+// needs. By itself, one keeps all that it needed at its largest, and so does each of its copies.
 
 // Giving up the room for so few entries would cost a search more than it saves.
 const always_kept = 8

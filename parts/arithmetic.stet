@@ -50,7 +50,7 @@ fn Score.add_signed(edit self, other: Score, sign: Sign) fails ScoreError {
 
   // Every level is checked before any is changed, so that a refusal changes nothing.
   for rank in 0..@layers.size {
-    // The levels above all have room.
+    // None of the levels above would overflow.
     invariant every done in 0..rank { @layers.at(done).can_add(other.layers.at(done), sign) }
 
     layer = other.layers.at(rank)
@@ -58,6 +58,7 @@ fn Score.add_signed(edit self, other: Score, sign: Sign) fails ScoreError {
     if @layers.at(rank).find_overflow(layer, sign) is some(source) { fail :overflow(source) }
   }
 
+  // The loop found nothing that would overflow. See layer.Overflow for why this takes a `catch`.
   @layers.add(other.layers, sign) catch _ { never }
 }
 

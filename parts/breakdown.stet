@@ -59,6 +59,8 @@ fn Score.by_group(self, position: Position) -> Map<Text, Score> {
 
       prove count_in(scores, group_of(kind.source, position), Place { rank, kind }) == 0
       edit score = scores.get_or_insert_by(group_of(kind.source, position), () => Score(@levels))
+
+      // The penalty fits here as it did in the whole score. See layer.Overflow for the `catch`.
       score.layers.change_count(rank, kind, count) catch _ { never }
       prove score.count(Place { rank, kind }) != 0
     }

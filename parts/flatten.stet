@@ -99,7 +99,7 @@ pub fn Flattener.flatten(self, score: Score) -> Int fails FlattenError {
 
     total = score.layers.at(rank).total
     if not level.allows(total) {
-      // Only the top level has room to overshoot. A lower one would spill into the level above it,
+      // Only the top level may overshoot. A lower one would spill into the level above it,
       // and could give the better of two scores the larger number.
       if rank == 0 and @accepts_overshoot {
         if add_within_limit(flat, @weights[rank], total, @limit) is some(sum) { return sum }

@@ -56,6 +56,7 @@ pub fn IndexedScore.replace(edit self, labels: [Text], fresh: Score) -> ignorabl
   if fresh.find_stray_source(wanted) is some(source) { fail :stray_source(source) }
 
   // Taking out comes first, so each fresh penalty lands on a count of zero and can't overflow.
+  // See layer.Overflow for why each step still takes a `catch`.
   removed = @with_any(wanted)
   proof selection_can_be_taken_out(@score, labels, removed)
   @score.layers.add(removed.layers, -1) catch _ { never }
@@ -142,7 +143,8 @@ fn IndexedScore.with_any(self, labels: Set<Text>) -> Score {
       place = entry.place()
       prove @index.lists(label, place)
 
-      // A penalty with several of the labels is found under each of them.
+      // A penalty with several of the labels is found under each of them. It's only copied
+      // once, so it fits as it did in the whole score. See layer.Overflow for the `catch`.
       if selected.count(place) == 0 {
         selected.layers.change_count(place.rank, place.kind, @score.count(place)) catch _ { never }
       }

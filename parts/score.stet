@@ -103,7 +103,7 @@ fn penalties_on(level: Str, layer: Layer) -> List<Penalty> {
 spec fn Score.can_penalize(self, level: Str, source: Str, amount: Int, count: Int) -> Bool {
   @levels.rank_of(level) is some(at)
     and amount >= 0
-    and (amount == 0 or @layers.at(at).has_room(Kind { source, amount }, count))
+    and (amount == 0 or @layers.at(at).can_change_count(Kind { source, amount }, count))
 }
 
 // Whether this score is the earlier one with just that penalty added.
