@@ -178,7 +178,7 @@ pub fn Layer.find_overflow(self, other: Layer, sign: Sign) -> Text? {
 // A failure leaves part of the other layer added, so call find_overflow first.
 pub fn Layer.add(edit self, other: Layer, sign: Sign) fails Overflow {
   claim if (old self).can_add(other, sign) { succeeds }
-  claim if succeeds { @is_sum(old self, other, sign) }
+  claim if succeeds { @is_sum(old self, other, sign) } else { not @counts.is_empty() }
 
   for kind, count in other.counts {
     spec done = other.counts.entry_list()[..other.counts.size - _rest.size()]

@@ -54,16 +54,8 @@ pub fn Layers.change_count(edit self, rank: Size, kind: Kind, change: Int) fails
 
   if rank < @top.size {
     @top[rank].change_count(kind, change)
-  } else if edit @lower.get(rank) is some(layer) {
-    layer.change_count(kind, change)
-    if layer.counts.is_empty() {
-      @lower.swap_remove(rank)
-      if @room.should_shrink(@lower.size) { @lower.shrink_to_fit() }
-    }
   } else {
-    var layer = Layer()
-    layer.change_count(kind, change)
-    if not layer.counts.is_empty() { @lower[rank] = layer }
+    @change_lower(rank, (edit layer) => layer.change_count(kind, change))
   }
 }
 
@@ -95,10 +87,26 @@ fn Layers.add_lower(edit self, rank: Int, other: Layer, sign: Sign) fails Overfl
   claim if (old self).at(rank).can_add(other, sign) { succeeds }
   claim if succeeds { @at(rank).is_sum((old self).at(rank), other, sign) }
 
-  var layer = @lower.swap_remove(rank) else Layer()
-  layer.add(other, sign)
-  if not layer.counts.is_empty() { @lower[rank] = layer }
-  if @room.should_shrink(@lower.size) { @lower.shrink_to_fit() }
+  @change_lower(rank, (edit layer) => layer.add(other, sign))
+
+  // So a sum gives up its room as soon as it may. Doing this for each penalty would cost time.
+  @room.note_size(@lower.size)
+}
+
+// Every change to a lower layer goes through here, so that it's stored only while it has penalties.
+inline fn Layers.change_lower(edit self, rank: Int, change: fn(edit Layer) fails Overflow)
+    fails Overflow {
+  if edit @lower.get(rank) is some(layer) {
+    change(edit layer)
+    if layer.counts.is_empty() {
+      @lower.swap_remove(rank)
+      if @room.should_shrink(@lower.size) { @lower.shrink_to_fit() }
+    }
+  } else {
+    var layer = Layer()
+    change(edit layer)
+    if not layer.counts.is_empty() { @lower[rank] = layer }
+  }
 }
 
 pub spec fn Layers.can_add(self, other: Layers, sign: Int) -> Bool {

@@ -13,10 +13,13 @@ pub Room is Equal {
 
 pub fn Room.new() -> Room { Room {} }
 
+// This is only needed for a size that should_shrink won't see, which is one before any removal.
+pub fn Room.note_size(edit self, size: Size) { @largest_size = max(@largest_size, size) }
+
 // Call this with the size after each removal, and shrink the collection if it returns true. That's
 // when three quarters of the entries have gone, so their removals pay for the shrinking.
 pub fn Room.should_shrink(edit self, size: Size) -> Bool {
-  @largest_size = max(@largest_size, size)
+  @note_size(size)
   if @largest_size < always_kept or size > @largest_size / 4 { return false }
   @largest_size = size
   true

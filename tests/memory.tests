@@ -135,6 +135,23 @@ test "breaking down by seniority takes room for the penalties, and not for level
   expect sum == score
 }
 
+// Eight are the fewest lower levels whose room is worth giving up. A copy doesn't show whether so
+// little room was kept, but filling the score again does.
+test "a sum gives up the room of its lower levels when they're subtracted again" {
+  wishes = one_wish_each(16)
+  var shrunk = Score(wishes.levels), never_large = Score(wishes.levels)
+  shrunk.add(wishes)
+  shrunk.subtract(wishes)
+  for at in 1..=8 {
+    for count in [1, -1] { never_large.penalize("n{at}", "wish/n{at}", at, count) }
+  }
+
+  // It shrinks when two levels are left, so it may keep the room of those.
+  kept = sim.bytes_allocated(() => never_large.add(wishes))
+    - sim.bytes_allocated(() => shrunk.add(wishes))
+  expect kept < 500
+}
+
 type Ranks = List<u16> where it.size <= 5
 
 test "no call gives a score that takes room for its empty levels" (hundreds: Few, ranks: Ranks) {
