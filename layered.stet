@@ -7,13 +7,13 @@ pub module
 // Overflow in core/layer.stet shows what to write in its place.
 must not panic
 
-import ./core/label_index { LabelIndex, Place, entry_for, has_label }
+import ./core/label_index { LabelIndex, entry_for, has_label }
 import ./core/layer {
   Kind, Layer, Sign, count_at, is_within, same_counts_are_equal, sums_are_within, total_of,
 }
-import ./core/layers { Layers, same_layers_are_equal }
+import ./core/layers { Layers, Place, same_layers_are_equal }
 
 part parts/levels, parts/score, parts/arithmetic, parts/order, parts/comparison, parts/flatten
 part parts/labels, parts/indexed, parts/breakdown, parts/sorting
-part proofs/arithmetic, proofs/order, proofs/comparison, proofs/flatten
+part proofs/score, proofs/arithmetic, proofs/order, proofs/comparison, proofs/flatten
 part proofs/indexed, proofs/breakdown, proofs/sorting

@@ -1,10 +1,7 @@
 // Finds a score's penalties by the labels of their sources.
 
-import ./layer { Kind }
+import ./layers { Place }
 import ./room { Room }
-
-// Where a score keeps one kind of penalty.
-pub data Place { rank: Size, kind: Kind }
 
 // A place as it's listed under each of its source's labels. It has the source's whole name, so a
 // long one is shared among them. A short one is quicker to copy than to share.

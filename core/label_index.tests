@@ -1,3 +1,5 @@
+import ./layer { Kind }
+
 test "a label is kept only while some penalty has it" {
   ann = Place { rank: 0, kind: Kind { source: "load/Ann/Ann", amount: 1 } }
   bob = Place { rank: 0, kind: Kind { source: "load/Bob", amount: 1 } }

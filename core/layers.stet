@@ -8,6 +8,9 @@ import ./room { Room }
 const always_stored = 8
 const empty_layer = Layer()
 
+// Where a score keeps one kind of penalty.
+pub data Place { rank: Size, kind: Kind }
+
 // The top few layers are always stored, and a lower one only while it has something in it.
 pub type Layers {
   pub readonly size: Size,

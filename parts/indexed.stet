@@ -205,14 +205,6 @@ fn reindex(edit index: LabelIndex, score: Score, changed: Score, is_held: Bool? 
   }
 }
 
-fn Score.count(self, place: Place) -> Int {
-  // The claims on selecting and replacing are stated with this, so it needs one of its own.
-  claim result
-    == if place.rank < @layers.size { @layers.at(place.rank).count(place.kind) } else { 0 }
-
-  @layers.at(place.rank).count(place.kind)
-}
-
 // The index lists each of the score's penalties under each of its labels, and nothing else.
 spec fn is_index_of(index: LabelIndex, score: Score) -> Bool {
   every label: Text {

@@ -85,6 +85,15 @@ pub fn Score.penalties(self) -> List<Penalty> {
   all
 }
 
+// How many penalties the score has at that place, or below zero for credits.
+fn Score.count(self, place: Place) -> Int {
+  // The claims on selecting, replacing and grouping use this, so it needs one of its own.
+  claim result
+    == if place.rank < @layers.size { @layers.at(place.rank).count(place.kind) } else { 0 }
+
+  @layers.at(place.rank).count(place.kind)
+}
+
 fn penalties_on(level: Str, layer: Layer) -> List<Penalty> {
   claim lists_all(result, level, layer)
   claim every penalty in result { penalty.level == level and penalty.is_in(layer) }

@@ -45,26 +45,6 @@ proof fn swap_is_a_replacement(
   claim after.is_replacement(whole, labels, fresh)
 }
 
-internal spec fn Score.has_same_penalties(self, other: Score) -> Bool {
-  @levels == other.levels and every place: Place { @count(place) == other.count(place) }
-}
-
-internal proof fn same_penalties_are_equal(a: Score, b: Score) {
-  require a.has_same_penalties(b)
-  claim a == b
-
-  prove every rank in 0..a.layers.size { a.layers.at(rank) == b.layers.at(rank) } by {
-    prove every kind: Kind {
-      a.count(Place { rank, kind }) == b.count(Place { rank, kind })
-        and a.layers.at(rank).count(kind) == b.layers.at(rank).count(kind)
-    }
-
-    same_counts_are_equal(a.layers.at(rank), b.layers.at(rank))
-  }
-
-  same_layers_are_equal(a.layers, b.layers)
-}
-
 // What a replacement took out can be put back, and would restore the score.
 internal proof fn replacement_can_be_undone(
   before: Score,
