@@ -7,7 +7,7 @@ pub module
 // Overflow in core/layer.stet shows what to write in its place.
 must not panic
 
-import ./core/label_index { LabelIndex, entry_for, has_label }
+import ./core/label_index { LabelIndex, has_label }
 import ./core/layer {
   Kind, Layer, Sign, count_at, is_within, same_counts_are_equal, sums_are_within, total_of,
 }

@@ -5,13 +5,13 @@ import ./room { Room }
 
 // A place as it's listed under each of its source's labels. It has the source's whole name, so a
 // long one is shared among them. A short one is quicker to copy than to share.
-pub type Entry = short(ShortPlace) | long(Frozen<LongPlace>)
-pub type ShortPlace = Place where it.kind.source.size <= longest_copied_name
-pub type LongPlace = Place where it.kind.source.size > longest_copied_name
+type Entry = short(ShortPlace) | long(Frozen<LongPlace>)
+type ShortPlace = Place where it.kind.source.size <= longest_copied_name
+type LongPlace = Place where it.kind.source.size > longest_copied_name
 
 const longest_copied_name = 64
 
-pub spec fn entry_for(place: Place) -> Entry {
+spec fn entry_for(place: Place) -> Entry {
   if place.kind.source.size <= longest_copied_name {
     :short(place)
   } else {
@@ -19,7 +19,7 @@ pub spec fn entry_for(place: Place) -> Entry {
   }
 }
 
-pub fn Entry.place(self) -> read Place {
+fn Entry.place(self) -> read Place {
   match self {
     :short(place) => place
     :long(place) => place.value
@@ -27,14 +27,51 @@ pub fn Entry.place(self) -> read Place {
 }
 
 // The places whose sources have one label.
-pub type Listing { pub readonly entries: Set<Entry> = Set(), room: Room = Room() }
+type Listing { entries: Set<Entry> = Set(), room: Room = Room() }
 
-pub type LabelIndex { pub readonly listings: Map<Text, Listing> = Map(), room: Room = Room() }
+pub type LabelIndex { listings: Map<Text, Listing> = Map(), room: Room = Room() }
 
 pub fn LabelIndex.new() -> LabelIndex {
-  claim result.listings.is_empty()
+  claim every label: Text {
+    every place: Place { not result.lists(label, place) }
+  }
 
   LabelIndex {}
+}
+
+// The places whose sources have the label, for a `for` loop.
+pub fn LabelIndex.places_under(self, label: Str) -> Places {
+  claim every place: Place { result.has_ahead(place) == @lists(label, place) }
+
+  Places { entries: @listings.get(label)?.entries else no_entries, at: 0 }
+}
+
+const no_entries = Set<Entry>()
+
+// Goes through one label's places without copying them.
+pub type Places { entries: read Set<Entry>, at: Size }
+
+pub Places is Iterator {
+  fn next(edit self) -> read Place? {
+    claim if result is some(place) { (old self).has_ahead(place) }
+    claim every each: Place {
+      @has_ahead(each)
+        == ((old self).has_ahead(each) and not (result is some(place) and place == each))
+    }
+
+    claim if result is none {
+      every each: Place { not @has_ahead(each) }
+    }
+
+    if @at >= @entries.size { return none }
+    @at += 1
+    @entries.key_at(@at - 1).place()
+  }
+}
+
+// The place is still to come.
+pub spec fn Places.has_ahead(self, place: Place) -> Bool {
+  @entries.position(entry_for(place)) is some(position) and position >= @at
 }
 
 // Lists the place under each of its source's labels, or takes it off their lists if the score no

@@ -13,7 +13,7 @@ pub fn IndexedScore.new(take score: Score) -> IndexedScore {
   claim identical(result.score, old score)
 
   var index = LabelIndex()
-  reindex(edit index, score, changed: score, is_held: true)
+  reindex(edit index, changed: score, is_held: _ => true)
   IndexedScore { score, index }
 }
 
@@ -60,11 +60,11 @@ pub fn IndexedScore.replace(edit self, labels: [Text], fresh: Score) -> ignorabl
   removed = @with_any(wanted)
   proof selection_can_be_taken_out(@score, labels, removed)
   @score.layers.add(removed.layers, -1) catch _ { never }
-  reindex(edit @index, @score, changed: removed, is_held: false)
+  reindex(edit @index, changed: removed, is_held: _ => false)
   spec rest = @score
   proof fresh_can_be_put_in(old @score, labels, removed, rest, fresh)
   @score.layers.add(fresh.layers, 1) catch _ { never }
-  reindex(edit @index, @score, changed: fresh, is_held: true)
+  reindex(edit @index, changed: fresh, is_held: _ => true)
   proof swap_is_a_replacement(old @score, labels, removed, rest, fresh, @score)
   proof same_change_compares_alike(old @score, removed, rest, fresh, @score)
   removed
@@ -96,7 +96,7 @@ pub fn IndexedScore.add(edit self, other: Score) fails ScoreError {
   claim if fails ScoreError(error) { (old @score).is_refused_for(error, other, 1) }
 
   @score.add(other)
-  reindex(edit @index, @score, changed: other)
+  reindex(edit @index, changed: other, is_held: place => @score.count(place) != 0)
 }
 
 // Like Score.subtract.
@@ -106,7 +106,7 @@ pub fn IndexedScore.subtract(edit self, other: Score) fails ScoreError {
   claim if fails ScoreError(error) { (old @score).is_refused_for(error, other, -1) }
 
   @score.subtract(other)
-  reindex(edit @index, @score, changed: other)
+  reindex(edit @index, changed: other, is_held: place => @score.count(place) != 0)
 }
 
 fn IndexedScore.with_any(self, labels: Set<Text>) -> Score {
@@ -127,21 +127,21 @@ fn IndexedScore.with_any(self, labels: Set<Text>) -> Score {
       }
     }
 
-    entries = @index.listings.get(label)?.entries else continue
     spec before = selected
-    for entry in entries {
+    for place in @index.places_under(label) {
       invariant selected.levels == @score.levels
       invariant every each: Place {
+        if _rest.has_ahead(each) { @index.lists(label, each) }
+      }
+
+      invariant every each: Place {
         selected.count(each)
-          == if entries.has(entry_for(each)) and not _rest.has(entry_for(each)) {
+          == if @index.lists(label, each) and not _rest.has_ahead(each) {
             @score.count(each)
           } else {
             before.count(each)
           }
       }
-
-      place = entry.place()
-      prove @index.lists(label, place)
 
       // A penalty with several of the labels is found under each of them. It's only copied
       // once, so it fits as it did in the whole score. See layer.Overflow for the `catch`.
@@ -154,14 +154,14 @@ fn IndexedScore.with_any(self, labels: Set<Text>) -> Score {
   selected
 }
 
-// Brings the index up to date with the score, at each place where `changed` has a penalty. A caller
-// that knows that the score holds all of those, or none, says so and saves a lookup for each.
-fn reindex(edit index: LabelIndex, score: Score, changed: Score, is_held: Bool? = none) {
+// Brings the index up to date at each place where `changed` has a penalty. `is_held` says whether
+// the score holds anything there now, which a caller often knows without looking it up.
+fn reindex(edit index: LabelIndex, changed: Score, is_held: pure fn(Place) -> Bool) {
   claim every label: Text {
     every place: Place {
       index.lists(label, place)
         == if changed.count(place) != 0 and has_label(place.kind.source, label) {
-          is_held else (score.count(place) != 0)
+          is_held(place)
         } else {
           (old index).lists(label, place)
         }
@@ -175,7 +175,7 @@ fn reindex(edit index: LabelIndex, score: Score, changed: Score, is_held: Bool? 
           == if each.rank < rank
               and changed.count(each) != 0
               and has_label(each.kind.source, label) {
-                is_held else (score.count(each) != 0)
+                is_held(each)
               } else {
                 (old index).lists(label, each)
               }
@@ -192,7 +192,7 @@ fn reindex(edit index: LabelIndex, score: Score, changed: Score, is_held: Bool? 
                 and layer.counts.has(each.kind)
                 and not _rest.has(each.kind)
                 and has_label(each.kind.source, label) {
-                  is_held else (score.count(each) != 0)
+                  is_held(each)
                 } else {
                   before.lists(label, each)
                 }
@@ -200,7 +200,7 @@ fn reindex(edit index: LabelIndex, score: Score, changed: Score, is_held: Bool? 
       }
 
       place = Place { rank, kind }
-      index.update(place, is_held else (score.count(place) != 0))
+      index.update(place, is_held(place))
     }
   }
 }
