@@ -13,7 +13,7 @@ pub fn Score.break_down(self, position: Int) -> List<Group> fails LabelError {
   claim if succeeds { are_worst_first(result) }
 
   checked = Position.of(position) else fail :bad_position(position)
-  groups = @by_group(checked).into_list().map(((name, score)) => Group { name, score })
+  groups = @group_scores(checked).into_list().map(((name, score)) => Group { name, score })
   prove are_groups_of(groups, self, checked)
   prove have_same_levels(groups)
   sorted = sort_groups(groups)
@@ -21,7 +21,8 @@ pub fn Score.break_down(self, position: Int) -> List<Group> fails LabelError {
   sorted
 }
 
-fn Score.by_group(self, position: Position) -> Map<Text, Score> {
+// Each group's penalties, under the group's name.
+fn Score.group_scores(self, position: Position) -> Map<Text, Score> {
   claim every name, score in result { score.is_group(self, position, name) }
   claim every place: Place {
     @count(place) == 0 or result.has(group_of(place.kind.source, position))

@@ -25,7 +25,7 @@ pub fn Score.compare(self, other: Score) -> Comparison fails ScoreError {
   claim if @levels == other.levels { succeeds } else { fails :different_levels }
   claim if succeeds { result.is_right_for(self, other, none) }
 
-  @compare_groups(other, none)
+  @compare_with_shares(other, none)
 }
 
 // Like compare, but with one share for each group that break_down would make at that position.
@@ -39,19 +39,22 @@ pub fn Score.compare_by(self, other: Score, position: Int) -> Comparison fails L
   }
 
   checked = Position.of(position) else fail :bad_position(position)
-  @compare_groups(other, checked) catch _ { fail :different_levels }
+  @compare_with_shares(other, checked) catch _ { fail :different_levels }
 }
 
-fn Score.compare_groups(self, other: Score, position: Position?) -> Comparison fails ScoreError {
+// A reason has a share for each group. With no position, each source is a group of its own, so from
+// here on `group` is what a Share calls its `source`.
+fn Score.compare_with_shares(self, other: Score, position: Position?) -> Comparison
+    fails ScoreError {
   claim if @levels == other.levels { succeeds } else { fails :different_levels }
   claim if succeeds { result.is_right_for(self, other, position) }
 
   Difference { rank, measure, left, right } = @first_difference(other) else return :tie
-  var sources = differing_shares(measure, position, @layers.at(rank), other.layers.at(rank))
+  var shares = differing_shares(measure, position, @layers.at(rank), other.layers.at(rank))
   toward_loser = if left < right { 1 } else { -1 }
-  sources.sort_by(share => (toward_loser * (share.left - share.right), share.source[..]))
+  shares.sort_by(share => (toward_loser * (share.left - share.right), share.source[..]))
 
-  reason = Reason { level: @levels.ranked[rank].name, measure, left, right, sources }
+  reason = Reason { level: @levels.ranked[rank].name, measure, left, right, sources: shares }
   if left < right { :better(reason) } else { :worse(reason) }
 }
 
@@ -67,65 +70,71 @@ fn differing_shares(
     is_within(share.left - share.right, left.counts.size + right.counts.size)
   }
 
-  on_left = measure.by_group(left, position)
-  on_right = measure.by_group(right, position)
-  sources = Set.of(on_left.keys()).union(Set.of(on_right.keys())).keys()
+  on_left = measure.group_shares(left, position)
+  on_right = measure.group_shares(right, position)
+  groups = Set.of(on_left.keys()).union(Set.of(on_right.keys())).keys()
   var shares = List<Share>()
-  for at, source in sources {
-    invariant every done in sources[..at] {
+  for at, group in groups {
+    invariant every done in groups[..at] {
       if share_of(left, measure, position, done) != share_of(right, measure, position, done) {
         any each in shares { each.source == done }
       }
     }
 
-    invariant every share in shares { sources[..at].has(share.source) }
+    invariant every share in shares { groups[..at].has(share.source) }
     invariant shares.all_distinct(share => share.source)
     invariant gap_of(shares)
-      == shares_in(left.counts.entry_list(), measure, position, sources[..at])
-        - shares_in(right.counts.entry_list(), measure, position, sources[..at])
+      == shares_in(left.counts.entry_list(), measure, position, groups[..at])
+        - shares_in(right.counts.entry_list(), measure, position, groups[..at])
 
-    // The sources come from a Set, so this one hasn't been named yet.
-    prove not sources[..at].has(source)
-    share = Share { source, left: on_left.get(source) else 0, right: on_right.get(source) else 0 }
+    // The groups come from a Set, so this one hasn't been named yet.
+    prove not groups[..at].has(group)
+    share = Share {
+      source: group,
+      left: on_left.get(group) else 0,
+      right: on_right.get(group) else 0,
+    }
+
     if share.left != share.right { shares.push(share) }
   }
 
-  prove every source: Text {
-    if on_left.has(source) or on_right.has(source) { sources.has(source) }
+  prove every group: Text {
+    if on_left.has(group) or on_right.has(group) { groups.has(group) }
   }
 
-  proof shares_add_up(left, measure, position, sources)
-  proof shares_add_up(right, measure, position, sources)
+  proof shares_add_up(left, measure, position, groups)
+  proof shares_add_up(right, measure, position, groups)
   shares
 }
 
-fn Measure.by_group(self, layer: Layer, position: Position?) -> Map<Text, i128> {
+// Each group's share of what the layer measures.
+fn Measure.group_shares(self, layer: Layer, position: Position?) -> Map<Text, i128> {
   claim never panics
-  claim every source: Text {
-    (result.get(source) else 0) == share_of(layer, self, position, source)
+  claim every group: Text {
+    (result.get(group) else 0) == share_of(layer, self, position, group)
   }
 
-  claim every source: Text { is_within(result.get(source) else 0, layer.counts.size) }
+  claim every group: Text { is_within(result.get(group) else 0, layer.counts.size) }
   claim every kind, _ in layer.counts {
-    weight_of(kind.amount, self) == 0 or result.has(group_of(kind.source, position))
+    contribution_of(kind.amount, self) == 0 or result.has(group_of(kind.source, position))
   }
 
-  var parts = Map<Text, i128>()
+  var shares = Map<Text, i128>()
   for kind, count in layer.counts {
     spec done = layer.counts.entry_list()[..layer.counts.size - _rest.size()]
 
-    invariant every source: Text {
-      (parts.get(source) else 0) == share_in(done, self, position, source)
+    invariant every group: Text {
+      (shares.get(group) else 0) == share_in(done, self, position, group)
     }
 
-    invariant every source: Text { is_within(parts.get(source) else 0, done.size) }
+    invariant every group: Text { is_within(shares.get(group) else 0, done.size) }
 
     if self is :count_of(amount) and kind.amount != amount { continue }
     part = if self is :total { i128(kind.amount) * count } else { i128(count) }
-    parts.get_or_insert(group_of(kind.source, position), 0) += part
+    shares.get_or_insert(group_of(kind.source, position), 0) += part
   }
 
-  parts
+  shares
 }
 
 // Prints as "worse on rules, by total: 3 vs 1 (Ann 3 vs 0, Bob 0 vs 1)".
@@ -192,7 +201,7 @@ spec fn Reason.describes(self, left: Score, right: Score, rank: Int, position: P
     )
 }
 
-// Each share is right, and they name just the sources whose shares differ, once each.
+// Each share is right, and they name just the groups whose shares differ, once each.
 spec fn are_differing_shares(
   shares: [Share],
   measure: Measure,
@@ -206,9 +215,9 @@ spec fn are_differing_shares(
       and share.left != share.right
   })
     and shares.all_distinct(share => share.source)
-    and every source: Text {
-      if share_of(left, measure, position, source) != share_of(right, measure, position, source) {
-        any share in shares { share.source == source }
+    and every group: Text {
+      if share_of(left, measure, position, group) != share_of(right, measure, position, group) {
+        any share in shares { share.source == group }
       }
     }
 }
@@ -225,24 +234,24 @@ spec fn Reason.names_first(self, a: Share, b: Share) -> Bool {
   @blame(a) > @blame(b) or @blame(a) == @blame(b) and a.source < b.source
 }
 
-// How much more a source has in the losing score than in the winning one.
+// How much more a group has in the losing score than in the winning one.
 spec fn Reason.blame(self, share: Share) -> Int {
   if @left > @right { share.left - share.right } else { share.right - share.left }
 }
 
-spec fn share_of(layer: Layer, measure: Measure, position: Position?, source: Str) -> Int {
-  share_in(layer.counts.entry_list(), measure, position, source)
+spec fn share_of(layer: Layer, measure: Measure, position: Position?, group: Str) -> Int {
+  share_in(layer.counts.entry_list(), measure, position, group)
 }
 
 spec fn share_in(
   entries: [MapEntry<Kind, Int>],
   measure: Measure,
   position: Position?,
-  source: Str,
+  group: Str,
 ) -> Int {
   entries.sum(entry => {
-    if group_of(entry.key.source, position) == source {
-      weight_of(entry.key.amount, measure) * entry.value
+    if group_of(entry.key.source, position) == group {
+      contribution_of(entry.key.amount, measure) * entry.value
     } else {
       0
     }
@@ -250,7 +259,7 @@ spec fn share_in(
 }
 
 // What one penalty adds to a measure.
-spec fn weight_of(amount: Int, measure: Measure) -> Int {
+spec fn contribution_of(amount: Int, measure: Measure) -> Int {
   match measure {
     :total => amount
     :count_of(counted) => if amount == counted { 1 } else { 0 }
