@@ -1,15 +1,19 @@
 # layered
-Scores with ranked levels, for planners in which one broken requirement has to count for more than any number of small annoyances. Each level is judged by its total or by its worst penalties, and a lower level only matters if all those above it tie. Scores add and subtract exactly, and keep each penalty's source, so a comparison can say why one plan is better.
+This package scores plans, such as rotas or timetables, and tells you which of two plans is better and why. It's for planners in which one broken requirement has to count for more than any number of small annoyances.
 
-Add it to your project with `stet add PATH/TO/THIS/FOLDER plan/layered`, and then:
+You declare *levels* in order of importance, and give a plan a *penalty* for each thing that's wrong with it. The first level where two plans don't tie decides between them, so no gain at a lower level makes up for a loss at a higher one. That rule and most of the others are [proved](#whats-proved), and the rest are [only tested](#whats-only-tested).
+
+## Comparing two plans
+Add the package to your project with `stet add PATH/TO/THIS/FOLDER plan/layered`. Then put this program in src/main.stet, and run it with `stet run src/main.stet`. Every example on this page is a whole program, and the comment above each `Console.print` shows what it prints.
 
 ```stet
-import plan/layered { Flattener, IndexedScore, Level, Levels, Score }
+import plan/layered { Level, Levels, Score }
 
 fn main() {
   // The most important level comes first.
   levels = Levels([Level.summed("rules"), Level.worst_first("overtime"), Level.summed("wishes")])
 
+  // Each penalty has a level, a source that says where it came from, and an amount.
   var uneven = Score(levels)
   uneven.penalize("overtime", "Ann", 6)
 
@@ -18,85 +22,153 @@ fn main() {
   even.penalize("overtime", "Bob", 4)
   even.penalize("wishes", "Bob works on Sunday", 500)
 
+  // true
+  Console.print("{even.is_better_than(uneven)}")
   // better on overtime, by penalties of size 6: 0 vs 1 (Ann 0 vs 1)
   Console.print("{even.compare(uneven)}")
-  // true
-  Console.print("{even.plus(uneven).minus(uneven) == even}")
+}
+```
 
-  // A source's labels are the pieces of its name between slashes. To score a move, score just the
-  // people that it touched, and replace all that they had.
+Neither plan breaks a rule, so overtime decides. That level is *worst first*, which means that it goes by each plan's worst penalty, and not by their total. The even plan has no penalty of size 6, while the uneven plan has one, which is Ann's. So the even plan is better, and its 500 on wishes doesn't matter.
+
+| Call | What it does |
+|-|-|
+| `Level.summed(name)` | Makes a level where the smaller total wins. |
+| `Level.worst_first(name)` | Makes a level where the smaller worst penalty wins, then the smaller next worst, and so on. So 4, 4, 4 beats 5, and 5 beats 5, 1. |
+| `Levels(list)` | Ranks the levels, with the most important first. |
+| `Score(levels)` | Makes a score with no penalties. |
+| `penalize(level, source, amount, count = 1)` | Adds a penalty. A negative count takes penalties away. |
+| `is_better_than(other)` | Says whether this score wins. |
+| `compare(other)` | Returns `:better(reason)`, `:tie` or `:worse(reason)`. The reason has the deciding `level`, what was measured there, and the `sources` whose shares of that differ, with the most to blame first. |
+| `total(level)` | Gives a level's exact total, as an i128. |
+| `penalties()` | Lists every penalty with its source, by level, then largest amount, then source. |
+
+Scores only mix if their levels are equal. `==` compares sources too, so two scores can tie without being equal.
+
+That's all that you need to compare plans. The next sections cover [adding and subtracting](#adding-and-subtracting) scores, picking out parts of them by [labels](#labels), and [flattening](#flattening) them to one integer. demo/main.stet is a small planner that uses all three, and `stet run demo/main.stet` runs it from this folder.
+
+## Adding and subtracting
+`add(other)` and `subtract(other)` change a score in place, while `plus` and `minus` return a new one. They're exact, and they keep every source.
+
+Subtracting a penalty that isn't there leaves a *credit*, which is that penalty with a negative count. It compares as the same penalty on the other side would. So you can describe a move as what it adds minus what it removes, and it's an improvement if it's better than an empty score.
+
+```stet
+import plan/layered { Level, Levels, Score }
+
+fn main() {
+  levels = Levels([Level.summed("rules"), Level.worst_first("overtime"), Level.summed("wishes")])
+  var plan = Score(levels)
+  plan.penalize("overtime", "Ann", 6)
+
+  // This move cuts Ann's overtime from 6 to 4.
+  var move = Score(levels)
+  move.penalize("overtime", "Ann", 4)
+  move.penalize("overtime", "Ann", 6, count: -1)
+
+  // true
+  Console.print("{move.is_better_than(Score(levels))}")
+  // 4
+  Console.print("{plan.plus(move).total("overtime")}")
+  // true
+  Console.print("{plan.plus(move).minus(move) == plan}")
+}
+```
+
+Penalties with the same level, source and amount have to add up to at most `Int.max_value()`, and so do credits. A change that would pass that limit fails.
+
+## Labels
+A source's *labels* are the pieces of its name between slashes, so `rest/Ann/mon` has three and `budget` has one. Empty pieces count, and labels match exactly and whole. In this section, "penalties" includes credits.
+
+Labels let a search score a move without scoring the whole plan again. It scores just the people that the move touched, and replaces all that they had. Labels also let you group a score's penalties, for instance by person.
+
+```stet
+import plan/layered { IndexedScore, Level, Levels, Score }
+
+fn main() {
+  levels = Levels([Level.summed("rules"), Level.worst_first("overtime"), Level.summed("wishes")])
+
+  // An IndexedScore is a score that's prepared for finding penalties by their labels.
   var plan = IndexedScore(Score(levels))
   plan.penalize("overtime", "load/Ann", 6)
   plan.penalize("wishes", "late/Bob/sun", 5)
 
+  // Try a new week for Ann, and put the old one back unless the new one is better.
   var fresh = Score(levels)
   fresh.penalize("overtime", "load/Ann", 4)
   removed = plan.replace(["Ann"], fresh)
   if not fresh.is_better_than(removed) { plan.replace(["Ann"], removed) }
+  // 4
+  Console.print("{plan.select(["Ann"]).total("overtime")}")
+
+  // The second label is a person, so this lists the people with the worst off first.
+  people = plan.score.break_down(2).map(group => group.name)
   // Ann, Bob
-  Console.print(plan.score.break_down(2).map(group => group.name).join(", "))
-
-  // To get one integer for another tool, make every level a bounded sum.
-  bounded = Levels([Level.bounded("rules", max: 9), Level.bounded("wishes", max: 999)])
-  var score = Score(bounded)
-  score.penalize("rules", "double booking", 2)
-  score.penalize("wishes", "late start", 35)
-  // 2035
-  Console.print("{Flattener(bounded).flatten(score)}")
-
-  // A first plan may break more rules than the bounds allow for.
-  score.penalize("rules", "no rest", 86)
-  // 88035
-  Console.print("{Flattener(bounded, accept_overshoot: true).flatten(score)}")
+  Console.print(people.join(", "))
 }
 ```
-
-demo/main.stet is a small planner that improves a rota one move at a time, and then shows what's left by rule and by nurse.
-
-## The calls
-| Call | What it does |
-|-|-|
-| `Level.summed(name)` | A level where the smaller total wins. |
-| `Level.bounded(name, max, min = 0)` | The same, with bounds on its total so that it can be flattened. |
-| `Level.worst_first(name)` | A level where the smaller worst penalty wins, then the smaller next worst, and so on. So 4, 4, 4 beats 5, and 5 beats 5, 1. |
-| `Levels(list)`, `Score(levels)` | Ranks the levels, and makes a score with no penalties. |
-| `penalize(level, source, amount, count = 1)` | Adds a penalty. A negative count takes penalties away. |
-| `add(other)`, `subtract(other)` | Changes a score in place. `plus` and `minus` return a new one. |
-| `total(level)`, `penalties()` | Gives a level's exact total as an i128, or lists every penalty with its source, by level, then largest amount, then source. |
-| `is_better_than(other)` | Says whether this score wins. |
-| `compare(other)` | Returns `:better(reason)`, `:tie` or `:worse(reason)`. The reason has the deciding `level`, what was measured there, and the `sources` whose shares of that differ, with the most to blame first. |
-| `Flattener(levels, limit = Int.max_value(), accept_overshoot = false)` | Works out the levels' `weights`. It fails if a level isn't a bounded sum, or if a weight, a flattened score or its part from some level down could be further from zero than the limit. Pass `1 << 53` for a tool that uses floats. |
-| `flatten(score)` | Adds up each total times its weight, so the better score gets the smaller number. It fails for a score outside the bounds, except as [Overshoot](#overshoot) says. |
-
-If a tool takes the `weights` and does the multiplying itself, give every level bounds that include zero. Otherwise one total times its weight can pass the limit even though the flattened score doesn't, and the tool may overflow, or round a win to a tie.
-
-Subtracting a penalty that isn't there leaves a *credit*, which is that penalty with a negative count. It compares as the same penalty on the other side would. So you can describe a move as what it adds minus what it removes, and it's an improvement if it's better than an empty score.
-
-Scores only mix if their levels are equal. `==` compares sources too, so two scores can tie without being equal. Penalties with the same level, source and amount have to add up to at most `Int.max_value()`, as do credits, and a change that would pass that fails.
-
-## Overshoot
-A search often starts from a plan that's worse than the bounds allow for. `Flattener(levels, accept_overshoot: true)` also flattens a score whose total on the **top level** is above its max or below its min. It has the same weights and limit as an ordinary flattener, and totals aren't clipped, so 80 broken rules still beat 88.
-
-It fails with `:out_of_bounds`, naming the lowest level that's out of bounds, in two cases:
-- The number would be further from zero than the limit.
-- A lower level's total is out of bounds. In the example above, 1500 on wishes would flatten to 1500, and so look worse than one broken rule at 1000. So give the lower levels bounds that are wide enough for a poor plan.
-
-With overshoot, the top total times its weight can pass the limit even though the flattened score doesn't, whatever the bounds are. So give a tool the number from `flatten`, and don't leave the multiplying to it.
-
-## Labels
-A source's labels are the pieces of its name between slashes, so `rest/Ann/mon` has three and `budget` has one. Empty pieces count, and labels match exactly and whole. Here "penalties" includes credits.
 
 | Call | What it does |
 |-|-|
 | `IndexedScore(score)` | Prepares a score for `select` and `replace`. It has its own `penalize`, `add` and `subtract`. For anything else, including `==`, use its `score`. |
-| `select(labels)` | Returns a score with just the penalties whose source has any of the labels, in any position. |
+| `select(labels)` | Returns a score with just the penalties whose source has any of the labels, in any position. An empty list selects nothing. |
 | `replace(labels, fresh)` | Takes out all that the labels select, puts the fresh score's penalties in, and returns what it took out. Replacing again with that undoes it. It fails if the levels differ, or if a fresh source has none of the labels, but never for overflow. |
-| `break_down(position)` | Groups any score's penalties by the label at that position, counted from 1, and lists each group's `name` and `score`. A source with too few labels goes under its whole name. The worst group is first, and ties are in order of name. |
-| `compare_by(other, position)` | Like `compare`, but the reason's `sources` has one share for each of those groups. |
+| `break_down(position)` | Groups any score's penalties by the label at that position, counted from 1, and lists each group's `name` and `score`. A source with too few labels goes under its whole name, so at position 2 `budget` is grouped with `over/budget`. The worst group is first, and ties are in order of name. |
+| `compare_by(other, position)` | Works like `compare`, but the reason's `sources` has one share for each of those groups whose shares differ. |
 
 The last four fail with a `LabelError`, and refuse a label that contains a slash or a position below 1.
 
 The fresh score has to have everything that still applies under those labels. Replacing Ann takes out `clash/Ann/Bob` too, and a nurse named `rest` would select every `rest/…` source.
+
+## Flattening
+Some tools can only minimize one number. If every level is summed and has bounds on its total, a `Flattener` turns each score into an integer, and the better score always gets the smaller one.
+
+```stet
+import plan/layered { Flattener, Level, Levels, Score }
+
+fn main() {
+  levels = Levels([Level.bounded("rules", max: 9), Level.bounded("wishes", max: 999)])
+  var score = Score(levels)
+  score.penalize("rules", "double booking", 2)
+  score.penalize("wishes", "late start", 35)
+
+  flattener = Flattener(levels)
+  // [1000, 1]
+  Console.print("{flattener.weights}")
+  // 2035
+  Console.print("{flattener.flatten(score)}")
+}
+```
+
+| Call | What it does |
+|-|-|
+| `Level.bounded(name, max, min = 0)` | Makes a summed level with bounds on its total, so that it can be flattened. |
+| `Flattener(levels, limit = Int.max_value(), accept_overshoot = false)` | Works out the levels' `weights`. It fails if a level isn't a bounded sum, or if a weight, a flattened score or its part from some level down could be further from zero than the limit. Pass a limit of `1 << 53` for a tool that uses floats. |
+| `flatten(score)` | Adds up each total times its weight. It fails for a score outside the bounds, except as [Overshoot](#overshoot) says. |
+
+If a tool takes the `weights` and does the multiplying itself, give every level bounds that include zero. Otherwise one total times its weight can pass the limit even though the flattened score doesn't, and the tool may overflow, or round a win to a tie.
+
+### Overshoot
+A search often starts from a plan that's worse than the bounds allow for. `Flattener(levels, accept_overshoot: true)` also flattens a score whose total on the **top level** is above its max or below its min. It has the same weights and limit as an ordinary flattener, and totals aren't clipped, so 80 broken rules still beat 88.
+
+```stet
+import plan/layered { Flattener, Level, Levels, Score }
+
+fn main() {
+  levels = Levels([Level.bounded("rules", max: 9), Level.bounded("wishes", max: 999)])
+  var score = Score(levels)
+  score.penalize("rules", "no rest", 88)
+  score.penalize("wishes", "late start", 35)
+
+  // 88035
+  Console.print("{Flattener(levels, accept_overshoot: true).flatten(score)}")
+}
+```
+
+It fails with `:out_of_bounds`, naming the lowest level that's out of bounds, in two cases:
+- The number would be further from zero than the limit.
+- A lower level's total is out of bounds. With these levels, 1500 on wishes would flatten to 1500, and so look worse than one broken rule at 1000. So give the lower levels bounds that are wide enough for a poor plan.
+
+With overshoot, the top total times its weight can pass the limit even though the flattened score doesn't, whatever the bounds are. So give a tool the number from `flatten`, and don't leave the multiplying to it.
 
 ## Costs
 **Memory.** A score's memory, and the time to copy it, follow what it holds now, however large it once was. That goes for a prepared score too.
@@ -112,14 +184,40 @@ The fresh score has to have everything that still applies under those labels. Re
 - Putting a penalty in a prepared score, or taking one out, reads its source's name once for each of its labels. With 20,000 labels, that's about 30 ms.
 
 ### Parallel searches
-Give each search its own `Levels`. Scores that come from one `Levels`, including copies of one prepared score, share a count of its users. Threads slow each other down by changing that count whenever they make or drop a score. So start each search like this, inside its own thread:
+Give each search its own `Levels`. Scores that come from one `Levels`, including copies of one prepared score, share a count of its users. Threads slow each other down by changing that count whenever they make or drop a score. So have each search declare the levels again, inside its own thread, and build its plan on those.
 
-    levels = Levels(start.levels.ranked.value)
-    var plan = IndexedScore(Score(levels).plus(start))
+```stet
+import parallel
+import plan/layered { IndexedScore, Level, Levels, Score }
 
-Here `start` is the `Score` that they all begin from, such as a prepared score's `score`. Make the search's fresh scores from its own `levels` too. Those are equal to the original ones, so the results still compare and mix with each other.
+// A real search would try many moves. This one tries just one amount of overtime for Ann.
+fn search(start: Score, hours: Int) -> Score {
+  levels = Levels(start.levels.ranked.value)
+  var plan = IndexedScore(Score(levels).plus(start))
+
+  var fresh = Score(levels)
+  fresh.penalize("overtime", "load/Ann", hours)
+  removed = plan.replace(["Ann"], fresh)
+  if not fresh.is_better_than(removed) { plan.replace(["Ann"], removed) }
+  plan.score
+}
+
+fn main() {
+  var start = Score(Levels([Level.summed("rules"), Level.worst_first("overtime")]))
+  start.penalize("overtime", "load/Ann", 6)
+
+  choices: List<Int> = [4, 8]
+  results = parallel.map(choices, hours => search(start, hours))
+  // [true, false]
+  Console.print("{results.map(found => found.is_better_than(start))}")
+}
+```
+
+Here `start` is the `Score` that they all begin from, such as a prepared score's `score`. Make each search's fresh scores from its own `levels` too. Those are equal to the original ones, so the results still compare and mix with each other.
 
 ## What's proved
+`stet prove` checks each of these statements for every possible input.
+
 **Levels and order**
 - Levels are accepted, in the order given, unless two share a name or one's min is above its max. A refusal names a level that has that fault. Levels that were declared alike are equal.
 - The better score is the one that wins at the first level where the two don't tie. A summed level goes by its total. On a worst-first level, each side's penalties are lined up with the worst first, and the first pair that differs decides. A source's penalties stay separate there, so Ann's 4, 4, 4 beats her 5.
@@ -156,13 +254,16 @@ Nothing in the package overflows or panics, as long as memory lasts, so a progra
 The proofs rely on Stet's own lists, maps, sets, sorting and splitting of text working as its library says. They start from the `Level` records, and stop at the values that the calls return. So they don't cover printing, or what another tool does with the `weights`.
 
 ## What's only tested
-- The printed text of each comparison and each error.
-- That `Level.summed`, `Level.bounded` and `Level.worst_first` make the levels that they say, and the defaults for `min`, `count`, `limit` and `accept_overshoot`.
-- That each call copes with 200,000 levels, sources or amounts, and that selecting and replacing stay quick among 200,000 sources. Nothing about speed or memory is proved.
-- That a score which has shrunk, a breakdown by seniority and a source with 20,000 labels take little memory. The figures under [Costs](#costs) were measured by hand.
-- That parallel searches, set up as above, give the same results as searches that run in turn.
-- Which error comes first, when a call on labels has several faults, and that the index forgets labels that are out of use.
-- That no more overshoot could be accepted, since every number within the limit already belongs to a score.
-- The demo, and the example above, which test/example.sh runs. slow/new-user.sh releases it in a new project under `must not panic`, and slow/strict-user.sh does the same for a program that makes every call. Run those two by hand, from this folder.
+`stet test --scripts` checks the following, but only on some inputs.
+- Each comparison and each error prints the right text.
+- `Level.summed`, `Level.bounded` and `Level.worst_first` make the levels that they say, and `min`, `count`, `limit` and `accept_overshoot` have the defaults that are shown above.
+- Each call copes with 200,000 levels, sources or amounts, and selecting and replacing stay quick among 200,000 sources. Nothing about speed or memory is proved.
+- A score that has shrunk, a breakdown with a level for each person, and a source with 20,000 labels all take little memory. The figures under [Costs](#costs) were measured by hand.
+- Parallel searches that are set up as above give the same results as searches that run in turn.
+- A call on labels that has several faults reports them in the order that NOTES.md gives, and the index forgets labels that are out of use.
+- No more overshoot could be accepted, since every number within the limit already belongs to a score.
+- The demo prints what it should, and so does every example on this page.
 
 The tests also compare the package with a plain model, in case the code and a claim share a mistake. That covers penalizing, adding, subtracting, listing, comparing, selecting, replacing and grouping, on up to five levels of any kinds, at the top or below unused ones, with amounts and counts up to `Int.max_value()`.
+
+Two more checks are too slow for `stet test`, so run them by hand from this folder. slow/new-user.sh releases each example in a new project under `must not panic`, and slow/strict-user.sh does the same for a program that makes every call.
