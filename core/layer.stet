@@ -175,7 +175,8 @@ pub fn Layer.find_overflow(self, other: Layer, sign: Sign) -> Text? {
   none
 }
 
-// A failure leaves part of the other layer added, so call find_overflow first.
+// A failure leaves part of the other layer added, so call find_overflow first. It never leaves this
+// layer empty, which Layers relies on, since only a kind that's already here can overflow.
 pub fn Layer.add(edit self, other: Layer, sign: Sign) fails Overflow {
   claim if (old self).can_add(other, sign) { succeeds }
   claim if succeeds { @is_sum(old self, other, sign) } else { not @counts.is_empty() }

@@ -91,12 +91,17 @@ fn Score.sort_key(self) -> SortKey {
     layer = @layers.at(rank)
     match @levels.ranked[rank].rule {
       :summed(_) => if layer.total != 0 { key.push(Tally { rank, amount: 1, count: layer.total }) }
-      :worst_first => key.append(layer.amounts()
-        .map(amount => { Tally { rank, amount, count: layer.count_of_amount(amount) } }))
+      :worst_first => key.append(worst_first_tallies(rank, layer))
     }
   }
 
   key
+}
+
+fn worst_first_tallies(rank: Size, layer: Layer) -> List<Tally> {
+  claim never panics
+
+  layer.amounts().map(amount => Tally { rank, amount, count: layer.count_of_amount(amount) })
 }
 
 // The worst group is first, and groups that tie are in order of name.
